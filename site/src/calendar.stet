@@ -1,0 +1,173 @@
+// A calendar gives dates to days. A day is a whole number, counted from 0 at the world's first
+// dawn. The calendar knows nothing of the sky, so nothing here can move the moon or the seasons.
+
+// A month may be this many days longer or shorter than is usual.
+pub const most_change = 2
+
+pub type MonthLength = Int where 1 <= it <= 99
+pub type UsualLength = Int where 5 <= it <= 40
+pub type LeapDays = Int where 0 <= it <= 40
+
+// What a calendar is like before any decree. Decrees may add `spare_days` to it in all.
+pub data Custom {
+  month_count: u8,
+  month_days: UsualLength,
+  leap_days: UsualLength,
+  spare_days: u16,
+}
+
+// A leap month is kept with the month that it follows, so that inserting one renumbers no month.
+pub data Month { days: MonthLength, leap_days: LeapDays = 0 }
+
+// Months are counted from 0, straight through the years. The days of a month are counted from 1.
+pub data Date { month: Int, day: Int, is_leap: Bool = false }
+
+pub type Act = lengthen | shorten | insert_leap | strike_leap
+pub data Decree { act: Act, month: Int }
+pub type Refusal = no_such_month | too_long | too_short | has_leap | has_no_leap | past_the_sky
+
+pub type Calendar { pub readonly custom: Custom, pub readonly months: List<Month> }
+  claim @months.size == @custom.month_count
+  claim @months.sum(span) <= @custom.horizon()
+  claim every month in @months {
+    (month.days - @custom.month_days).abs() <= most_change
+      and (month.leap_days == 0 or month.leap_days == @custom.leap_days)
+  }
+
+pub fn Calendar.new(custom: Custom) -> Calendar {
+  claim result.custom == custom
+
+  Calendar { custom, months: List.filled(custom.month_count, Month { days: custom.month_days }) }
+}
+
+// The most days that a calendar may have.
+pub fn Custom.horizon(self) -> Int { Int(@month_count) * @month_days + @spare_days }
+
+pub fn Month.has_leap(self) -> Bool { @leap_days > 0 }
+
+// The days of a month, together with those of its leap month.
+pub fn span(month: Month) -> Int { month.days + month.leap_days }
+
+pub fn Calendar.day_count(self) -> Int { @months.sum(span) }
+
+pub fn Calendar.start_of(self, month: Int) -> Int {
+  require 0 <= month <= @months.size
+
+  @months[..month].sum(span)
+}
+
+// The day that has this date, or none if the calendar has no such date.
+pub fn Calendar.day_of(self, date: Date) -> Int? {
+  month = try @months.get(date.month)
+  (skipped, length) = if date.is_leap { (month.days, month.leap_days) } else { (0, month.days) }
+  if not 1 <= date.day <= length { return none }
+  @start_of(date.month) + skipped + date.day - 1
+}
+
+pub fn Calendar.date_of(self, day: Int) -> Date? {
+  // There are no gaps: every day from the first to the last has a date of its own.
+  claim (result is not none) == (0 <= day < @day_count())
+  claim if result is some(date) { @day_of(date) == day }
+
+  if day < 0 { return none }
+  var start = 0
+  for index, month in @months {
+    invariant start == @start_of(index) and start <= day
+
+    passed = day - start
+    if passed < month.days { return Date { month: index, day: passed + 1 } }
+    if passed < span(month) {
+      return Date { month: index, day: passed - month.days + 1, is_leap: true }
+    }
+
+    start += span(month)
+  }
+
+  none
+}
+
+// No date is skipped or shares its day with another.
+pub proof fn each_date_has_its_own_day(calendar: Calendar, date: Date) {
+  claim if calendar.day_of(date) is some(day) { calendar.date_of(day) == date }
+}
+
+// How many days an act slides the dates after it.
+pub fn Custom.slide(self, act: Act) -> Int {
+  match act {
+    :lengthen => 1
+    :shorten => -1
+    :insert_leap => @leap_days
+    :strike_leap => -@leap_days
+  }
+}
+
+pub fn Calendar.refusal(self, decree: Decree) -> Refusal? {
+  month = @months.get(decree.month) else return :no_such_month
+  slide = @custom.slide(decree.act)
+  match decree.act {
+    :lengthen if month.days == @custom.month_days + most_change => :too_long
+    :shorten if month.days == @custom.month_days - most_change => :too_short
+    :insert_leap if month.has_leap() => :has_leap
+    :strike_leap if not month.has_leap() => :has_no_leap
+    else => if slide > 0 and @day_count() + slide > @custom.horizon() {
+      :past_the_sky
+    } else {
+      none
+    }
+  }
+}
+
+// Returns false, and changes nothing, if the decree is refused.
+pub fn Calendar.enact(edit self, decree: Decree) -> Bool {
+  claim result == ((old self).refusal(decree) is none)
+  claim result or identical(self, old self)
+  claim @custom == old @custom
+
+  // No other month changes its length.
+  claim every index in 0..@months.size {
+    index == decree.month or @months[index] == (old @months)[index]
+  }
+
+  // The months up to the decree's own start where they did, and all the later ones slide alike.
+  claim if result {
+    every index in 0..=@months.size {
+      slide = if index > decree.month { @custom.slide(decree.act) } else { 0 }
+      @start_of(index) == (old self).start_of(index) + slide
+    }
+  }
+
+  if @refusal(decree) is not none { return false }
+  edit month = @months[decree.month]
+  match decree.act {
+    :lengthen => month.days += 1
+    :shorten => month.days -= 1
+    :insert_leap => month.leap_days = @custom.leap_days
+    :strike_leap => month.leap_days = 0
+  }
+
+  true
+}
+
+// The calendar as it would be after a decree.
+pub fn Calendar.after(self, decree: Decree) -> Calendar {
+  var next = self
+  _ = next.enact(decree)
+  next
+}
+
+// A decree works at the end of its month. Every day before that keeps its date, apart from the one
+// day that a shortened month gives up.
+pub proof fn earlier_dates_stand(calendar: Calendar, decree: Decree, day: Int) {
+  require 0 <= decree.month < calendar.months.size
+
+  spec month_end = calendar.start_of(decree.month) + calendar.months[decree.month].days
+
+  require 0 <= day < (if decree.act == :shorten { month_end - 1 } else { month_end })
+
+  claim calendar.after(decree).date_of(day) == calendar.date_of(day)
+
+  if calendar.date_of(day) is some(date) {
+    prove date.month <= decree.month
+    each_date_has_its_own_day(calendar.after(decree), date)
+  }
+}
