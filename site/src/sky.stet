@@ -1,0 +1,75 @@
+// The moon, the seasons and the market. Each depends only on a day's number, and never on its date.
+// Day 0 has a new moon and a market, and is the first day of spring.
+
+pub table Phase | label: Str {
+  new_moon      | "new moon"
+  first_quarter | "waxing half moon"
+  full_moon     | "full moon"
+  last_quarter  | "waning half moon"
+}
+
+pub type Season = spring | summer | autumn | winter
+pub type Need = moon(Phase) | season(Season) | market
+
+pub type Period = Int where 2 <= it <= 999
+
+// The moon's period is counted in quarters of a day, since it seldom fits whole ones. The sky is
+// charted for the first `charted_days` days.
+pub data Sky {
+  year_days: Period,
+  moon_quarter_days: Period,
+  market_days: Period,
+  charted_days: Int,
+}
+
+pub fn Sky.season_on(self, day: Int) -> Season {
+  Season.all[day.floor_mod(@year_days) * 4 / @year_days]
+}
+
+pub fn Sky.is_market(self, day: Int) -> Bool { day.floor_mod(@market_days) == 0 }
+
+// A phase belongs to the one day during which the moon reaches it.
+pub fn Sky.has_phase(self, day: Int, phase: Phase) -> Bool {
+  // In sixteenths of a day, the time from one phase to the next is a whole number.
+  between_phases = @moon_quarter_days
+  until_phase = (Int(phase) * between_phases - day * 16).floor_mod(4 * between_phases)
+  until_phase < 16
+}
+
+pub fn Sky.phase_on(self, day: Int) -> Phase? {
+  Phase.all.first_where(phase => @has_phase(day, phase))
+}
+
+pub fn Sky.meets(self, need: Need, day: Int) -> Bool {
+  match need {
+    :moon(phase) => @has_phase(day, phase)
+    :season(season) => @season_on(day) == season
+    :market => @is_market(day)
+  }
+}
+
+pub fn Sky.suits(self, needs: [Need], day: Int) -> Bool {
+  0 <= day < @charted_days and needs.all(need => @meets(need, day))
+}
+
+// How far it is from `day` to the nearest charted day that meets all the needs. That's negative if
+// the nearest is behind. Of two that are equally near, it's the one ahead.
+pub fn Sky.days_to(self, needs: [Need], day: Int) -> Int? {
+  require 0 <= day < @charted_days
+  claim (result is none) == (every other in 0..@charted_days { not @suits(needs, other) })
+  claim if result is some(gap) { @suits(needs, day + gap) }
+  claim if result is some(gap) {
+    every other in 0..@charted_days { (other - day).abs() >= gap.abs() or not @suits(needs, other) }
+  }
+
+  for distance in 0..@charted_days {
+    invariant every other in 0..@charted_days {
+      (other - day).abs() >= distance or not @suits(needs, other)
+    }
+
+    if @suits(needs, day + distance) { return distance }
+    if @suits(needs, day - distance) { return -distance }
+  }
+
+  none
+}
