@@ -1,0 +1,29 @@
+import ./calendar { Act, Calendar, Decree }
+import ./world { Festival, World }
+
+// Its full moons are on days 5, 16, 27 and 38, its markets on every fourth day, and its autumns are
+// days 12 to 17 and 36 to 41.
+pub const tiny_world = World {
+  name: "Tiny",
+  story: "",
+  years: 2,
+  months_a_year: 2,
+  month_days: 10,
+  leap_days: 6,
+  year_days: 24,
+  moon_quarter_days: 44,
+  market_days: 4,
+  festivals: [
+    Festival { feast: :lanterns, month: 0, day: 6, needs: [:moon(:full_moon)] },
+    Festival { feast: :wool, month: 1, day: 4, needs: [:market, :season(:autumn)], only_year: 1 },
+  ],
+}
+
+pub fn decreed(world: World, decrees: [(Act, Int)]) -> Calendar {
+  var calendar = Calendar(world.custom())
+  for (act, month) in decrees {
+    if not calendar.enact(Decree { act, month }) { panic("the decree was refused") }
+  }
+
+  calendar
+}
