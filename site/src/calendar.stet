@@ -29,15 +29,24 @@ pub type Refusal = no_such_month | too_long | too_short | has_leap | has_no_leap
 pub type Calendar { pub readonly custom: Custom, pub readonly months: List<Month> }
   claim @months.size == @custom.month_count
   claim @months.sum(span) <= @custom.horizon()
-  claim every month in @months {
-    (month.days - @custom.month_days).abs() <= most_change
-      and (month.leap_days == 0 or month.leap_days == @custom.leap_days)
-  }
+  claim every month in @months { @custom.allows(month) }
 
 pub fn Calendar.new(custom: Custom) -> Calendar {
   claim result.custom == custom
 
   Calendar { custom, months: List.filled(custom.month_count, Month { days: custom.month_days }) }
+}
+
+// The calendar with these months, or none if no decrees could have made it.
+pub fn Calendar.with_months(custom: Custom, months: [Month]) -> Calendar? {
+  if months.size != custom.month_count or months.sum(span) > custom.horizon() { return none }
+  if not months.all(month => custom.allows(month)) { return none }
+  Calendar { custom, months }
+}
+
+pub fn Custom.allows(self, month: Month) -> Bool {
+  (month.days - @month_days).abs() <= most_change
+    and (month.leap_days == 0 or month.leap_days == @leap_days)
 }
 
 // The most days that a calendar may have.
@@ -49,6 +58,16 @@ pub fn Month.has_leap(self) -> Bool { @leap_days > 0 }
 pub fn span(month: Month) -> Int { month.days + month.leap_days }
 
 pub fn Calendar.day_count(self) -> Int { @months.sum(span) }
+
+// How many decrees it takes to turn one month into another.
+pub fn decrees_between(from: Month, to: Month) -> Int {
+  (to.days - from.days).abs() + (if to.has_leap() == from.has_leap() { 0 } else { 1 })
+}
+
+// Only the decrees that still stand are counted, so one that's reversed costs nothing.
+pub fn Calendar.decree_count(self) -> Int {
+  @months.sum(month => decrees_between(Month { days: @custom.month_days }, month))
+}
 
 pub fn Calendar.start_of(self, month: Int) -> Int {
   require 0 <= month <= @months.size

@@ -61,3 +61,18 @@ test "days and dates agree with the dates written out" (decrees: List<(Act, u8)>
     expect calendar.date_of(day) == date and calendar.day_of(date) == day
   }
 }
+
+test "a decree that's reversed isn't counted" {
+  expect enacted([(:lengthen, 0), (:shorten, 1), (:shorten, 1), (:insert_leap, 1)]).decree_count()
+    == 4
+  expect enacted([(:lengthen, 0), (:shorten, 0)]).decree_count() == 0
+}
+
+test "only months that decrees could have made are a calendar" {
+  calendar = enacted([(:shorten, 0), (:insert_leap, 3)])
+  expect Calendar.with_months(custom, calendar.months) == calendar
+  expect Calendar.with_months(custom, calendar.months[1..]) is none
+  wrong =
+    each(Month { days: 7 }, Month { days: 10, leap_days: 1 }, Month { days: 10, leap_days: 7 })
+  expect Calendar.with_months(custom, List.filled(4, wrong)) is none
+}

@@ -1,0 +1,59 @@
+import ./helpers { decreed, tiny_world }
+import ./sky { Need }
+import ./verdict { is_finished }
+import ./world { Festival }
+
+// Tries every calendar of a world of four months. The last month can't move a festival, but
+// shortening it makes room under the horizon.
+fn fewest_by_trying_all(world: World) -> Int? {
+  var counts = List<Int>()
+  for code in 0..3000 {
+    var months: List<Month> = [code % 10, code / 10 % 10, code / 100 % 10].map(digit => {
+      Month { days: 8 + digit % 5, leap_days: digit / 5 * 6 }
+    })
+
+    months.push(Month { days: 8 + code / 1000 })
+    calendar = Calendar.with_months(world.custom(), months) else continue
+    if is_finished(world, calendar) { counts.push(calendar.decree_count()) }
+  }
+
+  counts.min()
+}
+
+test "the fewest decrees agree with trying every calendar" {
+  set_time_limit(120s)
+  yearly = each(Need.market, Need.moon(:full_moon), Need.moon(:new_moon), Need.season(:winter))
+  once = each(Need.market, Need.moon(:last_quarter), Need.season(:summer), Need.season(:autumn))
+  day = each(1, 4, 8)
+  festivals: List<Festival> = [
+    Festival { feast: :wool, month: 1, day, needs: [yearly] },
+    Festival { feast: :fish, month: 0, day: 3, needs: [once], only_year: 1 },
+  ]
+  world = World { ..tiny_world, festivals }
+  expect fewest_decrees(world) == fewest_by_trying_all(world)
+}
+
+test "a festival that no decree can reach has no answer" {
+  stuck = Festival { feast: :wool, month: 0, day: 2, needs: [:market] }
+  expect fewest_decrees(World { ..tiny_world, festivals: [stuck] }) is none
+}
+
+test "advice builds on what the keeper has already done" {
+  begun = decreed(
+    tiny_world,
+    each([(Act.lengthen, 0), (Act.lengthen, 0)], [(Act.lengthen, 1), (Act.lengthen, 1)]),
+  )
+  expect advice(tiny_world, begun) == Decree { act: :lengthen, month: 2 }
+}
+
+test "advice leads from any muddle to a best calendar" (muddle: List<(Act, u8)>) {
+  var calendar = Calendar(tiny_world.custom())
+  for (act, month) in muddle { _ = calendar.enact(Decree { act, month: month % 4 }) }
+  for _ in 0..20 {
+    expect calendar.enact(advice(tiny_world, calendar) else break)
+  }
+
+  expect is_finished(tiny_world, calendar) and calendar.decree_count() == 3
+}
+
+expect [5, 6, 7, 8].map(decrees => seals(decrees, 5)) == [3, 2, 2, 1]
