@@ -73,3 +73,12 @@ pub fn Sky.days_to(self, needs: [Need], day: Int) -> Int? {
 
   none
 }
+
+// How far through its cycle the moon is drawn, from 0 when it's new to just under 1. On the day of
+// a phase it's drawn exactly at that phase, so that it can be told from its neighbors.
+pub fn Sky.moon_age(self, day: Int) -> F64 {
+  if @phase_on(day) is some(phase) { return phase.age() }
+  F64((day * 4 + 2).floor_mod(@moon_quarter_days)) / F64(@moon_quarter_days)
+}
+
+pub fn Phase.age(self) -> F64 { F64(Int(self)) / 4.0 }

@@ -1,0 +1,20 @@
+.page { max-width: 110rem; margin-inline: auto; padding: 0 1rem 1rem }
+.masthead { display: flex; align-items: center; gap: 0.25rem; min-height: 3.25rem }
+h1 { margin: 0 auto 0 0; color: var(--gold); font-size: clamp(1rem, 4.4vw, 1.45rem); font-weight: 500 }
+
+main { display: flex; flex-direction: column; gap: 0.65rem }
+.intro h2 { margin: 0; font-size: 1.6rem; font-weight: 500 }
+.intro small { margin-right: 0.3rem; color: var(--faint); font-size: 0.8rem; letter-spacing: 0.12em; text-transform: uppercase }
+.intro p { margin: 0.1rem 0 0; color: var(--faint); font: italic 1.05rem/1.25 var(--font-heading) }
+
+/* On a wide screen the spiral stays in view, and everything else is in a column beside it. */
+@media (min-width: 60rem) {
+  .page { position: relative; min-height: 100dvh; padding-left: calc(min(100%, 110rem) - 32rem) }
+  .stage {
+    position: fixed;
+    top: 50%;
+    left: calc(50% - 16rem);
+    width: min(100dvh - 1.5rem, min(100%, 110rem) - 35rem);
+    translate: -50% -50%;
+  }
+}

@@ -1,0 +1,9 @@
+// The whole spiral, in layers.
+import ./game
+import ./sky_chart { SkyChart }
+
+pub view Wheel() {
+  <svg class="wheel" viewBox="-500 -500 1000 1000" role="group" aria-label="The years, as a spiral">
+    <SkyChart sky={game.sky}/>
+  </svg>
+}
