@@ -20,6 +20,8 @@
   --background: var(--night);
   --foreground: #f3ecda;
   --card: var(--panel);
+  --sidebar: var(--panel);
+  --muted: var(--panel);
   --popover: var(--panel);
   --border: var(--line);
   --muted-foreground: var(--faint);

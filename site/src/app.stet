@@ -1,3 +1,4 @@
+import ./desk { Desk, Tools }
 import ./game
 import ./wheel { Wheel }
 
@@ -10,6 +11,8 @@ view Page() {
         <p>{game.world.story}</p>
       </hgroup>
       <div class="stage"><Wheel/></div>
+      <Desk/>
+      <Tools/>
     </main>
   </div>
 }

@@ -43,3 +43,10 @@ pub fn Spiral.line(self, from: F64, to: F64, lane: F64) -> Text { "M{@points(fro
 pub fn Spiral.band(self, from: F64, to: F64, inner: F64, outer: F64) -> Text {
   "M{@points(from, to, inner)} {@points(to, from, outer)}Z"
 }
+
+// A path for a label that's centered on a day. In the lower half it runs backward, so that the
+// label isn't upside down.
+pub fn Spiral.label_line(self, day: F64, lane: F64) -> Text {
+  reach = if @point(day, lane).y > 0.0 { -5.0 } else { 5.0 }
+  @line(day - reach, day + reach, lane)
+}

@@ -1,0 +1,91 @@
+// The keeper's desk, where decrees are made and taken back.
+import icons { Icon }
+import ./calendar { Act, Decree }
+import ./game
+import ./words
+
+pub view Desk() {
+  month = game.calendar.months.get(game.month) else return
+
+  <section class="desk" aria-label="Decrees">
+    <div class="chooser">
+      <button
+        class="plain step"
+        aria-label="Earlier month"
+        disabled={game.month == 0}
+        on.click={game.choose_month(game.month - 1)}
+      >
+        <Icon name={icons.chevron_left}/>
+      </button>
+      <h3>
+        {words.month_title(game.world, game.month)}
+        <small>
+          " {month.days} days"
+          if month.has_leap() { ", then a leap month" }
+        </small>
+      </h3>
+      <button
+        class="plain step"
+        aria-label="Later month"
+        disabled={game.month == game.calendar.months.size - 1}
+        on.click={game.choose_month(game.month + 1)}
+      >
+        <Icon name={icons.chevron_right}/>
+      </button>
+    </div>
+    <div class="acts">
+      <ActButton act={:shorten}/>
+      <ActButton act={:lengthen}/>
+      <ActButton act={if month.has_leap() { :strike_leap } else { :insert_leap }}/>
+    </div>
+    <p class="news" role="status">
+      if game.news.is_empty() {
+        "Pick a month on the spiral and change it. Every festival after it will slide."
+      } else {
+        {game.news}
+      }
+    </p>
+  </section>
+}
+
+table act_label(act: Act) -> Str {
+  :shorten     => "Shorten"
+  :lengthen    => "Lengthen"
+  :insert_leap => "Leap month"
+  :strike_leap => "Strike leap"
+}
+
+// A decree that would be refused can still be pressed, so that the keeper is told why.
+view ActButton(act: Act) {
+  slide = game.calendar.custom.slide(act)
+
+  <button
+    class="plain act"
+    class.refused={game.calendar.refusal(Decree { act, month: game.month }) is not none}
+    aria-label={act_label(act)}
+    on.click={game.proclaim(act)}
+  >
+    {act_label(act)}
+    <small>
+      if slide < 0 { "−" } else { "+" } {words.days(slide.abs())}
+    </small>
+  </button>
+}
+
+pub view Tools() {
+  <div class="tools">
+    <button class="ghost small" disabled={not game.can_undo} on.click={game.undo_move()}>
+      <Icon name={icons.undo_2}/>"Undo"
+    </button>
+    <button class="ghost small" disabled={not game.can_redo} on.click={game.redo_move()}>
+      <Icon name={icons.redo_2}/>"Redo"
+    </button>
+    <button
+      class="ghost small"
+      disabled={game.calendar.decree_count() == 0}
+      on.click={game.start_over()}
+    >
+      <Icon name={icons.eraser}/>"Start over"
+    </button>
+  </div>
+}

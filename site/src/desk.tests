@@ -1,0 +1,55 @@
+import test_tabs { BrowserTab, css, open_tab }
+
+with test_tabs
+
+fn heading(tab: BrowserTab) -> Text { tab.texts(css(".desk h3")).join("") }
+
+test "decrees change the chosen month alone" {
+  tab = open_tab("/")
+  tab.click("Later month")
+  tab.click("Lengthen")
+  tab.click("Leap month")
+  expect heading(tab) == "Reed I 11 days, then a leap month"
+  tab.click("Strike leap")
+  expect heading(tab) == "Reed I 11 days"
+  tab.click("Earlier month")
+  tab.click("Shorten")
+  expect heading(tab) == "Thaw I 9 days" and tab.is_disabled("Earlier month")
+  for _ in 0..7 { tab.click("Later month") }
+  expect heading(tab) == "Frost II 10 days" and tab.is_disabled("Later month")
+}
+
+test "a refused decree says why, and isn't a step to undo" {
+  tab = open_tab("/")
+  for _ in 0..3 { tab.click("Lengthen") }
+  expect heading(tab) == "Thaw I 12 days"
+  expect tab.is_visible("A month can gain only two days. Try an earlier one.")
+  tab.click("Undo")
+  expect heading(tab) == "Thaw I 11 days"
+}
+
+test "leap months can't outrun the sky" {
+  tab = open_tab("/")
+  for _ in 0..3 {
+    tab.click("Later month")
+    tab.click("Leap month")
+  }
+
+  expect heading(tab) == "Frost I 10 days"
+  expect tab.is_visible("That would run the calendar off the end of the charted sky.")
+}
+
+test "starting over can be undone, and a new decree forgets the redo" {
+  tab = open_tab("/")
+  expect tab.is_disabled("Undo") and tab.is_disabled("Redo") and tab.is_disabled("Start over")
+  tab.click("Shorten")
+  tab.click("Start over")
+  expect heading(tab) == "Thaw I 10 days"
+  tab.click("Undo")
+  expect heading(tab) == "Thaw I 9 days"
+  tab.click("Redo")
+  expect heading(tab) == "Thaw I 10 days"
+  tab.click("Undo")
+  tab.click("Shorten")
+  expect heading(tab) == "Thaw I 8 days" and tab.is_disabled("Redo")
+}
