@@ -17,16 +17,6 @@
   --missed: #ff9d8a;
   --market: #f48fc0;
 
-  --background: var(--night);
-  --foreground: #f3ecda;
-  --card: var(--panel);
-  --sidebar: var(--panel);
-  --muted: var(--panel);
-  --popover: var(--panel);
-  --border: var(--line);
-  --muted-foreground: var(--faint);
-  --primary: var(--gold);
-  --primary-foreground: var(--ink);
   --font-heading: "Iowan Old Style", "Palatino Linotype", Palatino, Georgia, "Liberation Serif", serif;
 }
 
@@ -35,7 +25,10 @@
 .autumn { --season: #f58c54 }
 .winter { --season: #82b8f7 }
 
+body { background: var(--night); color: var(--moonlight) }
 h2, h3 { font-family: var(--font-heading); font-weight: 500 }
 
 .wheel { display: block; width: 100%; user-select: none }
 .wheel text { font-family: var(--font-heading); text-anchor: middle; dominant-baseline: central }
+
+.emblem { flex: none; width: 1em; height: 1em; color: var(--season) }

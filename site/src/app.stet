@@ -1,4 +1,6 @@
+import widgets/tooltips { Tooltips }
 import ./desk { Desk, Tools }
+import ./festivals { Festivals, Tally }
 import ./game
 import ./wheel { Wheel }
 
@@ -13,6 +15,9 @@ view Page() {
       <div class="stage"><Wheel/></div>
       <Desk/>
       <Tools/>
+      <Tally/>
+      <Festivals/>
     </main>
+    <Tooltips/>
   </div>
 }

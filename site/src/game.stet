@@ -1,7 +1,9 @@
 // The state of play.
 import extra/undo { History }
+import ./astronomer
 import ./atlas { WorldNumber, world_at }
 import ./calendar as calendars { Act, Calendar, Decree }
+import ./verdict { judge_all }
 import ./words
 
 pub var number: WorldNumber = 1
@@ -9,6 +11,9 @@ pub var calendar = Calendar(world_at(1).custom())
 
 // The month that the next decree is for.
 pub var month = 0
+
+// Which of the verdicts the keeper is looking at.
+pub var watched = 0
 
 // What came of the keeper's last move.
 pub var news = ""
@@ -18,12 +23,21 @@ var history = History<Calendar>.new()
 // The world and its sky follow from the number alone, so no decree can change them.
 pub live world = world_at(@number)
 pub live sky = @world.sky()
+pub live fewest = astronomer.fewest_decrees(@world) else panic("this world can't be finished")
 
+pub live verdicts = judge_all(@world, @calendar)
+pub live kept_count = @verdicts.count(verdict => verdict.is_kept())
 pub live can_undo = @history.can_undo()
 pub live can_redo = @history.can_redo()
 
 pub fn choose_month(index: Int) {
   if 0 <= index < @calendar.months.size { @month = index }
+}
+
+// A festival is moved only by the months before its own, so the last of those is chosen with it.
+pub fn watch(index: Int) {
+  @watched = index
+  choose_month(@verdicts[index].occasion.date.month - 1)
 }
 
 pub fn proclaim(act: Act) {
@@ -57,6 +71,6 @@ pub fn start_over() {
 }
 
 fn adopt(next: Calendar, headline: Str) {
+  @news = headline + words.outcome(@verdicts, judge_all(@world, next))
   @calendar = next
-  @news = headline
 }

@@ -29,7 +29,9 @@ view MonthTile(index: Int, stretch: Stretch) {
     role="button"
     aria-label={title}
     aria-pressed={index == game.month}
+    tabindex="-1"
     on.click={game.choose_month(index)}
+    on.keydown.enter={game.choose_month(index)}
   >
     <path
       class="tile"

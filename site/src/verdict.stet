@@ -4,8 +4,8 @@ import ./sky { Sky }
 import ./world { Occasion, World }
 
 // `gap` is how many days later the festival would have to be for all its needs to be met. It's none
-// if no charted day meets them.
-pub data Verdict { occasion: Occasion, day: Int, gap: Int? }
+// if no charted day meets them. `need_gaps` has the same for each need, taken alone.
+pub data Verdict { occasion: Occasion, day: Int, gap: Int?, need_gaps: List<Int?> }
 
 pub fn Verdict.is_kept(self) -> Bool { @gap == 0 }
 
@@ -25,7 +25,8 @@ pub fn judge(sky: Sky, calendar: Calendar, occasion: Occasion) -> Verdict {
   }
 
   day = calendar.day_of(occasion.date) else panic("a festival's date is missing from the calendar")
-  Verdict { occasion, day, gap: sky.days_to(occasion.needs, day) }
+  need_gaps = occasion.needs.map(need => sky.days_to([need], day))
+  Verdict { occasion, day, gap: sky.days_to(occasion.needs, day), need_gaps }
 }
 
 pub fn judge_all(world: World, calendar: Calendar) -> List<Verdict> {

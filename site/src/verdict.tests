@@ -22,3 +22,8 @@ test "a calendar is finished only when every festival is kept" {
   expect not is_finished(tiny_world, decreed(tiny_world, decrees[..2]))
   expect is_finished(tiny_world, decreed(tiny_world, decrees))
 }
+
+test "each need has a gap of its own, which may point the other way" {
+  fair = judge_all(tiny_world, decreed(tiny_world, []))[2]
+  expect fair.need_gaps == [-1, 3]
+}

@@ -1,6 +1,8 @@
 // How the page names months, dates and distances.
 import ./calendar { Refusal }
-import ./world { World }
+import ./sky { Need }
+import ./verdict { Verdict }
+import ./world { Occasion, World }
 
 const four_months: List<Text> = ["Thaw", "Reed", "Sheaf", "Frost"]
 const five_months: List<Text> = ["Thaw", "Reed", "Blaze", "Sheaf", "Frost"]
@@ -32,6 +34,79 @@ pub table refusal_reason(refusal: Refusal) -> Str {
 
 pub fn days(count: Int) -> Text { count.with_noun("day", "days") }
 
+pub fn decrees(count: Int) -> Text { count.with_noun("decree", "decrees") }
+
 pub fn slide_report(slide: Int) -> Text {
   "Every later date slides {days(slide.abs())} {if slide > 0 { "on" } else { "back" }}."
 }
+
+pub fn ordinal(number: Int) -> Text {
+  suffix = match number % 10 {
+    _ if number / 10 == 1 => "th"
+    1 => "st"
+    2 => "nd"
+    3 => "rd"
+    else => "th"
+  }
+
+  "{number}{suffix}"
+}
+
+pub fn occasion_title(occasion: Occasion) -> Text {
+  "{occasion.feast.title} {year_numeral(occasion.year)}"
+}
+
+pub fn need_name(need: Need) -> Text {
+  match need {
+    :moon(phase) => phase.label
+    :season(season) => season.name
+    :market => "market day"
+  }
+}
+
+// A festival is early when the day that it needs is still ahead.
+pub fn how_far_off(gap: Int?) -> Text {
+  match gap {
+    none => "no day will do"
+    some(0) => "kept"
+    some(ahead) if ahead > 0 => "{days(ahead)} early"
+    some(behind) => "{days(-behind)} late"
+  }
+}
+
+// The same in a character or three: the days to add before the festival, or to take away.
+pub fn gap_mark(gap: Int?) -> Text {
+  match gap {
+    none => "×"
+    some(0) => "✓"
+    some(wanted) => signed(wanted)
+  }
+}
+
+// Names the festivals that a move has won and lost.
+pub fn outcome(before: [Verdict], after: [Verdict]) -> Text {
+  mention("Kept", newly_kept(before, after)) + mention("Lost", newly_kept(after, before))
+}
+
+fn newly_kept(before: [Verdict], after: [Verdict]) -> List<Text> {
+  var titles = List<Text>()
+  for index, verdict in after {
+    if verdict.is_kept() and not before[index].is_kept() {
+      titles.push(occasion_title(verdict.occasion))
+    }
+  }
+
+  titles
+}
+
+fn mention(heading: Str, titles: [Text]) -> Text {
+  match titles.size {
+    0 => ""
+    1 | 2 => " {heading}: {titles.join(" and ")}."
+    else => " {heading}: {titles.size} festivals."
+  }
+}
+
+expect [1, 2, 3, 4, 11, 12, 21].map(ordinal) == ["1st", "2nd", "3rd", "4th", "11th", "12th", "21st"]
+expect mention("Lost", ["a", "b"]) == " Lost: a and b."
+expect mention("Lost", ["a", "b", "c"]) == " Lost: 3 festivals."
