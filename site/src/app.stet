@@ -12,7 +12,7 @@ view Page() {
         <h2><small>"World {game.number}"</small>" {game.world.name}"</h2>
         <p>{game.world.story}</p>
       </hgroup>
-      <div class="stage"><Wheel/></div>
+      <div class="stage"><Wheel key={game.number}/></div>
       <Desk/>
       <Tools/>
       <Tally/>

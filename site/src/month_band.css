@@ -1,4 +1,4 @@
-.month { cursor: pointer }
+.month { cursor: pointer; outline: none }
 .tile { fill: var(--clay); transition: fill 0.15s }
 .odd-year .tile { fill: #c48a5e }
 .month:hover .tile { fill: #e9be94 }

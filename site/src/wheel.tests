@@ -37,3 +37,44 @@ test "the months are drawn over the days that they have, and the sky stays put" 
   expect tab.texts(css(".month text"))[..4] == ["Thaw I", "Reed I +1", "Leap", "Sheaf I"]
   expect days_matching(tab, " .phase [d='{lit_part(0.5)}']") == full_moons
 }
+
+fn is_framing(tab: BrowserTab, festival: Str, day: F64) -> Bool {
+  frame = tab.attribute(css("[aria-label='{festival}'] .frame"), "d")
+  frame == Spiral(world_at(1).sky()).band(day, day + 1.0, 0.53, 0.93)
+}
+
+test "a festival's marker slides to its day, even if the slide is interrupted" {
+  tab = open_tab("/")
+  expect is_framing(tab, "Night of Lanterns I", 13.0)
+    and is_framing(tab, "Night of Lanterns II", 53.0)
+  expect tab.texts(css(".marker text")) == ["+1", "✓"]
+  tab.click("Leap month")
+  wait(100ms)
+  expect not is_framing(tab, "Night of Lanterns I", 13.0)
+  expect not is_framing(tab, "Night of Lanterns I", 20.0)
+  tab.click("Shorten")
+  tab.click("Shorten")
+  wait(1s)
+  expect is_framing(tab, "Night of Lanterns I", 18.0)
+    and is_framing(tab, "Night of Lanterns II", 58.0)
+  expect tab.texts(css(".marker text")) == ["−4", "+5"] and tab.count(css(".marker.kept")) == 0
+}
+
+test "nothing slides for someone who has asked for less motion" {
+  tab = open_tab("/")
+  tab.set_reduced_motion(true)
+  tab.click("Leap month")
+  expect is_framing(tab, "Night of Lanterns I", 20.0)
+}
+
+test "the hub and the trail follow the festival that's picked" {
+  tab = open_tab("/")
+  expect tab.texts(css(".hub text")) == ["Night of Lanterns I", "day 14, summer", "1 day early"]
+  expect days_matching(tab, ".goal") == [4, 14, 24, 34, 43, 53, 63, 73, 82, 92]
+  expect tab.attribute(css(".trail"), "d") == Spiral(world_at(1).sky()).line(13.5, 14.5, 0.99)
+  tab.click(css(".marker.kept circle"))
+  expect tab.texts(css(".hub text")) == ["Night of Lanterns II", "day 54, spring", "kept"]
+  expect tab.attribute(css(".hub path"), "d") == lit_part(0.5) and tab.count(css(".trail")) == 0
+  tab.click("Lengthen")
+  expect tab.texts(css(".hub text"))[1..] == ["day 55, spring, market", "1 day late"]
+}

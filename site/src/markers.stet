@@ -1,0 +1,59 @@
+// The festivals on the spiral. Each rides on its month, and frames the day of the sky that it's on.
+import ./emblems { FeastEmblem }
+import ./game
+import ./month_band { band_middle }
+import ./sky_chart { sky_inner, sky_outer }
+import ./spiral { Spiral, noon }
+import ./stretch { Stretch }
+import ./verdict { Verdict }
+import ./words
+
+const trail_lane = 0.99
+
+pub view Markers(stretches: List<Stretch>) {
+  for index, verdict in game.verdicts key index {
+    date = verdict.occasion.date
+    stretch = stretches.get(date.month) else continue
+    dawn = stretch.start + F64(date.day - 1)
+    if index == game.watched { <Goals verdict={verdict} dawn={dawn}/> }
+    <Marker index={index} verdict={verdict} dawn={dawn}/>
+  }
+}
+
+// Lights every day that would suit a festival, and draws a trail to the nearest.
+view Goals(verdict: Verdict, dawn: F64) {
+  coil = Spiral(game.sky)
+
+  for day in 0..game.sky.charted_days if game.sky.suits(verdict.occasion.needs, day) {
+    <path class="goal" data-day={day} d={coil.band(F64(day), F64(day + 1), sky_inner, sky_outer)}/>
+  }
+  if verdict.gap is some(gap) and gap != 0 {
+    <path class="trail" d={coil.line(dawn + 0.5, noon(verdict.day + gap), trail_lane)}/>
+  }
+}
+
+view Marker(index: Int, verdict: Verdict, dawn: F64) {
+  coil = Spiral(game.sky)
+  center = coil.point(dawn + 0.5, band_middle)
+
+  <g
+    class="marker"
+    class.kept={verdict.is_kept()}
+    role="button"
+    aria-label={words.occasion_title(verdict.occasion)}
+    aria-pressed={index == game.watched}
+    tabindex="-1"
+    on.click={game.watch(index)}
+    on.keydown.enter={game.watch(index)}
+  >
+    <path class="frame" d={coil.band(dawn, dawn + 1.0, sky_inner, sky_outer)}/>
+    <g transform="translate({center.text()}) scale({(coil.pitch / 64.0).round_to(2)})">
+      <circle r="17"/>
+      <FeastEmblem feast={verdict.occasion.feast} size={21.0}/>
+      <g transform="translate({coil.point(dawn + 0.5, 0.0).toward_hub(24.0).text()})">
+        <rect x="-15" y="-9" width="30" height="18" rx="9"/>
+        <text>{words.gap_mark(verdict.gap)}</text>
+      </g>
+    </g>
+  </g>
+}
