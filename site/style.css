@@ -32,3 +32,8 @@ h2, h3 { font-family: var(--font-heading); font-weight: 500 }
 .wheel text { font-family: var(--font-heading); text-anchor: middle; dominant-baseline: central }
 
 .emblem { flex: none; width: 1em; height: 1em; color: var(--season) }
+
+dialog { max-width: calc(100vw - 1rem); border: 1px solid var(--line); background: var(--panel); color: var(--moonlight) }
+dialog::backdrop { background: #060817cc }
+dialog > header { display: flex; align-items: center; justify-content: space-between; margin-bottom: 0.75rem }
+dialog h2 { margin: 0; color: var(--gold); font-size: 1.5rem }

@@ -1,5 +1,6 @@
 // A calendar gives dates to days. A day is a whole number, counted from 0 at the world's first
 // dawn. The calendar knows nothing of the sky, so nothing here can move the moon or the seasons.
+import json { Json }
 
 // A month may be this many days longer or shorter than is usual.
 pub const most_change = 2
@@ -17,7 +18,7 @@ pub data Custom {
 }
 
 // A leap month is kept with the month that it follows, so that inserting one renumbers no month.
-pub data Month { days: MonthLength, leap_days: LeapDays = 0 }
+pub data Month is Json { days: MonthLength, leap_days: LeapDays = 0 }
 
 // Months are counted from 0, straight through the years. The days of a month are counted from 1.
 pub data Date { month: Int, day: Int, is_leap: Bool = false }

@@ -1,13 +1,18 @@
 // The state of play.
+import storage
 import extra/undo { History }
 import ./astronomer
 import ./atlas { WorldNumber, world_at }
 import ./calendar as calendars { Act, Calendar, Decree }
-import ./verdict { judge_all }
+import ./progress as saving { Progress }
+import ./verdict { is_finished, judge_all }
 import ./words
 
-pub var number: WorldNumber = 1
-pub var calendar = Calendar(world_at(1).custom())
+live saved = storage.slot("progress", Progress {}, on.outside_change: forget_moves())
+pub live progress = @saved.value
+
+// Each tab stays in its own world, and a new one opens in the last that was visited.
+pub var number: WorldNumber = @progress.last_world
 
 // The month that the next decree is for.
 pub var month = 0
@@ -25,10 +30,26 @@ pub live world = world_at(@number)
 pub live sky = @world.sky()
 pub live fewest = astronomer.fewest_decrees(@world) else panic("this world can't be finished")
 
+pub live calendar = @progress.calendar(@number, @world.custom())
 pub live verdicts = judge_all(@world, @calendar)
 pub live kept_count = @verdicts.count(verdict => verdict.is_kept())
 pub live can_undo = @history.can_undo()
 pub live can_redo = @history.can_redo()
+
+pub fn visit(destination: WorldNumber) {
+  if destination == @number { return }
+  @number = destination
+  @month = 0
+  @watched = 0
+  forget_moves()
+  @saved.change(it => it.last_world = destination)
+}
+
+// Otherwise Undo would bring in another world's calendar, or erase another tab's work.
+fn forget_moves() {
+  @history.clear()
+  @news = ""
+}
 
 pub fn choose_month(index: Int) {
   if 0 <= index < @calendar.months.size { @month = index }
@@ -72,5 +93,6 @@ pub fn start_over() {
 
 fn adopt(next: Calendar, headline: Str) {
   @news = headline + words.outcome(@verdicts, judge_all(@world, next))
-  @calendar = next
+  (here, is_done) = (@number, is_finished(@world, next))
+  @saved.change(it => it.note(here, next, is_done))
 }

@@ -1,0 +1,87 @@
+import test_tabs { BrowserTab, css, open_tab }
+
+with test_tabs
+
+fn travel(tab: BrowserTab, number: Int) {
+  tab.click("Worlds")
+  tab.click(css("[data-world='{number}']"))
+}
+
+fn decrees(tab: BrowserTab) -> Text { tab.texts(css(".tally strong"))[1] }
+
+// The vigil is on days 45, 100 and 155. Winter is the last 15 days of each 60, and the new moons in
+// or near it are on days 45, 56, 101, 112, 157 and 168.
+test "a festival with two needs shows how far it is from each, and from both" {
+  tab = open_tab("/")
+  travel(tab, 4)
+  expect tab.texts(css(".heading .need")) == ["spring", "market day", "new moon", "winter"]
+  expect tab.texts(css(".standing")) == [
+    "I kept", "II kept", "III 3 days early",
+    "I 1 day early", "II kept", "III 1 day late",
+    "I kept", "II 12 days early", "III 13 days early",
+  ]
+  expect tab.texts(css(".part")) == ["✓", "✓", "+1", "+5", "+2", "+10"]
+  expect tab.texts(css(".tally > span"))
+    == ["4 of 9 festivals kept", "0 decrees · it can be done in 6"]
+}
+
+test "each world keeps its own calendar, through a reload too" {
+  tab = open_tab("/")
+  tab.click("Lengthen")
+  travel(tab, 20)
+  expect decrees(tab) == "0 decrees" and tab.is_disabled("Undo")
+  tab.click("Shorten")
+  tab.click("Leap month")
+  tab.reload()
+  expect tab.is_visible("World 20") and decrees(tab) == "2 decrees"
+  travel(tab, 1)
+  expect decrees(tab) == "1 decree"
+}
+
+test "leaving a large world in the middle of a slide leaves nothing of it behind" {
+  tab = open_tab("/")
+  travel(tab, 6)
+  tab.click(css("li:last-child .year:last-child"))
+  tab.click("Leap month")
+  travel(tab, 1)
+  expect tab.count(css(".month")) == 8 and tab.count(css(".marker")) == 2
+  expect tab.texts(css(".desk h3")) == ["Thaw I 10 days"]
+  expect tab.texts(css(".hub .title")) == ["Night of Lanterns I"]
+}
+
+test "two tabs share a calendar, and neither can undo the other's work" {
+  (first, second) = (open_tab("/"), open_tab("/"))
+  first.click("Lengthen")
+  second.click("Leap month")
+  expect decrees(first) == "2 decrees" and first.is_disabled("Undo")
+  travel(second, 2)
+  second.click("Shorten")
+  first.click("Lengthen")
+  expect decrees(first) == "3 decrees" and decrees(second) == "1 decree"
+}
+
+test "a damaged save gives a fresh calendar" {
+  tab = open_tab("/")
+  tab.store(
+    :local,
+    "progress",
+    each("nonsense", `{"last_world":61}`, `{"records":[[1,{"months":[{"days":3}]}]]}`),
+  )
+  tab.reload()
+  tab.click("Lengthen")
+  expect tab.is_visible("World 1") and decrees(tab) == "1 decree"
+}
+
+test "the game can be played when nothing can be saved" {
+  tab = open_tab("/")
+  tab.set_storage_full(true)
+  tab.click("Lengthen")
+  tab.click("Lengthen")
+  expect decrees(tab) == "2 decrees"
+}
+
+test "a world's seals are for the best calendar that was ever finished there" {
+  tab = open_tab("/")
+  for button in ["Lengthen", "Later month", "Shorten", "Start over", "Worlds"] { tab.click(button) }
+  expect tab.count(css(".world .seals")) == 1 and tab.count(css("[data-world='1'] .earned")) == 3
+}

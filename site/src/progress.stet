@@ -1,0 +1,38 @@
+// What's saved in the browser: the keeper's calendar for each world, and their best result there.
+import json { Json }
+import ./atlas { WorldNumber }
+import ./calendar { Calendar, Custom, Month }
+
+// `best` is the fewest decrees with which the keeper has finished the world.
+pub data Record is Json { months: List<Month> = [], best: Int? = none }
+
+pub data Progress is Json { last_world: WorldNumber = 1, records: Map<Int, Record> = Map() }
+
+// Saved months that don't fit the world's custom are ignored.
+pub fn Progress.calendar(self, number: Int, custom: Custom) -> Calendar {
+  record = @records.get(number) else return Calendar(custom)
+  Calendar.with_months(custom, record.months) else Calendar(custom)
+}
+
+pub fn Progress.best(self, number: Int) -> Int? {
+  record = try @records.get(number)
+  record.best
+}
+
+pub fn Progress.note(edit self, number: Int, calendar: Calendar, is_finished: Bool) {
+  // Playing on never loses a result or makes it worse, and only a finished calendar earns one.
+  claim every world: Int {
+    if (old self).best(world) is some(before) { @best(world) is some(now) and now <= before }
+  }
+
+  claim every world: Int {
+    (is_finished and world == number) or @best(world) == (old self).best(world)
+  }
+
+  edit record = @records.get_or_insert(number, Record {})
+  record.months = calendar.months
+  if is_finished {
+    decrees = calendar.decree_count()
+    record.best = min(decrees, record.best else decrees)
+  }
+}
