@@ -25,7 +25,8 @@
 .autumn { --season: #f58c54 }
 .winter { --season: #82b8f7 }
 
-body { background: var(--night); color: var(--moonlight) }
+html { background: url(./stars.svg) fixed, radial-gradient(circle at 32% 50%, #1a2150, var(--night) 65%) fixed var(--night) }
+body { background: none }
 h2, h3 { font-family: var(--font-heading); font-weight: 500 }
 
 .wheel { display: block; width: 100%; user-select: none }

@@ -1,4 +1,4 @@
-.page { max-width: 110rem; margin-inline: auto; padding: 0 1rem 1rem }
+.page { max-width: 110rem; margin-inline: auto; padding: 0 1rem 1rem; background: none; color: var(--moonlight) }
 .masthead { display: flex; align-items: center; gap: 0.25rem; min-height: 3.25rem }
 h1 { margin: 0 auto 0 0; color: var(--gold); font-size: clamp(1rem, 4.4vw, 1.45rem); font-weight: 500 }
 

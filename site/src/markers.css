@@ -1,11 +1,11 @@
-.goal { fill: #f0c36c38; stroke: var(--gold); stroke-width: 2; stroke-linejoin: round }
+.goal { fill: #f0c36c1c; stroke: var(--gold); stroke-width: 2; stroke-linejoin: round }
 .trail { fill: none; stroke: var(--gold); stroke-width: 4.5; stroke-linecap: round; stroke-dasharray: 0 8 }
 
 .marker { --tone: var(--missed); color: var(--tone); cursor: pointer; outline: none }
 .marker.kept { --tone: var(--kept); color: var(--night) }
 .frame { fill: transparent; stroke: var(--tone); stroke-width: 3; stroke-linejoin: round }
-circle { fill: var(--night); stroke: var(--tone); stroke-width: 2; transition: fill 0.4s }
-.kept circle { fill: var(--kept); stroke: var(--night) }
-.marker:hover circle, .marker[aria-pressed="true"] circle { stroke: white; stroke-width: 3 }
-rect { fill: var(--tone); stroke: var(--night); stroke-width: 1.5 }
-.marker text { fill: var(--night); font: 700 14px var(--font-sans) }
+.token { fill: var(--night); stroke: var(--tone); stroke-width: 2; transition: fill 0.4s }
+.kept .token { fill: var(--kept); stroke: var(--night) }
+.marker:hover .token, .marker[aria-pressed="true"] .token { stroke: white; stroke-width: 3 }
+.gap { fill: var(--tone); stroke: var(--night); stroke-width: 1.5 }
+.marker text { fill: var(--night); font: 700 13px var(--font-sans) }

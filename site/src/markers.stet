@@ -1,7 +1,7 @@
 // The festivals on the spiral. Each rides on its month, and frames the day of the sky that it's on.
 import ./emblems { FeastEmblem }
 import ./game
-import ./month_band { band_middle }
+import ./month_band { band_middle, has_room_before }
 import ./sky_chart { sky_inner, sky_outer }
 import ./spiral { Spiral, noon }
 import ./stretch { Stretch }
@@ -48,12 +48,15 @@ view Marker(index: Int, verdict: Verdict, dawn: F64) {
   >
     <path class="frame" d={coil.band(dawn, dawn + 1.0, sky_inner, sky_outer)}/>
     <g transform="translate({center.text()}) scale({(coil.pitch / 64.0).round_to(2)})">
-      <circle r="17"/>
-      <FeastEmblem feast={verdict.occasion.feast} size={21.0}/>
-      <g transform="translate({coil.point(dawn + 0.5, 0.0).toward_hub(24.0).text()})">
-        <rect x="-15" y="-9" width="30" height="18" rx="9"/>
-        <text>{words.gap_mark(verdict.gap)}</text>
-      </g>
+      if not verdict.is_kept() {
+        side = if has_room_before(verdict.occasion.date) { -1.0 } else { 1.0 }
+        <g transform="translate({center.clockwise(side * 27.0).text()})">
+          <circle class="gap" r="13.5"/>
+          <text>{words.gap_mark(verdict.gap)}</text>
+        </g>
+      }
+      <circle class="token" r="16"/>
+      <FeastEmblem feast={verdict.occasion.feast} size={20.0}/>
     </g>
   </g>
 }

@@ -1,4 +1,5 @@
 // The band of clay months, which slides along under the sky.
+import ./calendar { Date }
 import ./game
 import ./spiral { Spiral }
 import ./stretch { Stretch }
@@ -64,15 +65,17 @@ view LeapTile(index: Int, stretch: Stretch) {
   <text><textPath href="#leap-{index}" startOffset="50%">"Leap"</textPath></text>
 }
 
+pub fn has_room_before(date: Date) -> Bool { date.day * 2 > game.world.month_days }
+
 // A month's name goes on whichever side of its festival has more room.
 fn label_day(index: Int, stretch: Stretch) -> F64 {
   occasions = game.world.occasions()
   held = occasions.first_where(it => it.date.month == index)
     else return (stretch.start + stretch.end) / 2.0
   festival_ends = stretch.start + F64(held.date.day)
-  if held.date.day * 2 > game.world.month_days {
-    (stretch.start + festival_ends - 1.4) / 2.0
+  if has_room_before(held.date) {
+    (stretch.start + festival_ends - 2.5) / 2.0
   } else {
-    (festival_ends + stretch.end + 0.4) / 2.0
+    (festival_ends + stretch.end + 1.5) / 2.0
   }
 }

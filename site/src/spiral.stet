@@ -11,10 +11,10 @@ pub data Point { x: F64, y: F64 }
 
 pub fn Point.text(self) -> Text { "{@x.to_fixed(1)} {@y.to_fixed(1)}" }
 
-// A step of this length, from the point toward the middle.
-pub fn Point.toward_hub(self, length: F64) -> Point {
-  scale = -length / @x.hypot(@y)
-  Point { x: @x * scale, y: @y * scale }
+// A step of this length from the point, clockwise round the hub.
+pub fn Point.clockwise(self, length: F64) -> Point {
+  scale = length / @x.hypot(@y)
+  Point { x: -@y * scale, y: @x * scale }
 }
 
 pub fn polar(turns: F64, radius: F64) -> Point {

@@ -47,7 +47,7 @@ test "a festival's marker slides to its day, even if the slide is interrupted" {
   tab = open_tab("/")
   expect is_framing(tab, "Night of Lanterns I", 13.0)
     and is_framing(tab, "Night of Lanterns II", 53.0)
-  expect tab.texts(css(".marker text")) == ["+1", "✓"]
+  expect tab.texts(css(".marker text")) == ["+1"] and tab.count(css(".marker.kept")) == 1
   tab.click("Leap month")
   wait(100ms)
   expect not is_framing(tab, "Night of Lanterns I", 13.0)
