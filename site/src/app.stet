@@ -3,6 +3,7 @@ import widgets/tooltips { Tooltips }
 import ./desk { Desk, Tools }
 import ./festivals { Festivals, Tally }
 import ./game
+import ./reward { Reward }
 import ./wheel { Wheel }
 import ./world_picker { WorldPicker }
 
@@ -24,6 +25,7 @@ view Page() {
       <div class="stage"><Wheel key={game.number}/></div>
       <Desk/>
       <Tools/>
+      if game.is_won { <Reward/> }
       <Tally/>
       <Festivals/>
     </main>

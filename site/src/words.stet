@@ -85,6 +85,7 @@ pub fn gap_mark(gap: Int?) -> Text {
 
 // Names the festivals that a move has won and lost.
 pub fn outcome(before: [Verdict], after: [Verdict]) -> Text {
+  if after.all(verdict => verdict.is_kept()) { return " Every festival is kept!" }
   mention("Kept", newly_kept(before, after)) + mention("Lost", newly_kept(after, before))
 }
 

@@ -23,6 +23,8 @@ pub table Feast | title: Str {
 // the start of the year.
 pub data Festival { feast: Feast, month: Int, day: Int, needs: List<Need>, only_year: Int? = none }
 
+pub fn Festival.is_held_in(self, year: Int) -> Bool { @only_year is none or @only_year == year }
+
 // One festival in one year.
 pub data Occasion { feast: Feast, year: Int, date: Date, needs: List<Need> }
 
@@ -64,7 +66,7 @@ pub fn World.occasions(self) -> List<Occasion> {
   var occasions = List<Occasion>()
   for festival in @festivals {
     for year in 0..@years {
-      if festival.only_year is some(only) and only != year { continue }
+      if not festival.is_held_in(year) { continue }
       date = Date { month: year * @months_a_year + festival.month, day: festival.day }
       occasions.push(Occasion { feast: festival.feast, year, date, needs: festival.needs })
     }

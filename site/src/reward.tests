@@ -1,0 +1,65 @@
+import test_tabs { BrowserTab, css, open_tab }
+
+with test_tabs
+
+fn play(buttons: [Str]) -> BrowserTab {
+  tab = open_tab("/")
+  for button in buttons { tab.click(button) }
+  tab
+}
+
+test "the tablet is offered only while every festival is kept" {
+  tab = play(["Lengthen", "Later month"])
+  expect not tab.is_visible("Receive your tablet")
+  tab.click("Shorten")
+  expect tab.is_visible("Receive your tablet")
+    and tab.has_text(css(".news"), "Every festival is kept!")
+  tab.click("Undo")
+  expect not tab.is_visible("Receive your tablet")
+}
+
+test "the tablet records the keeper's own calendar" {
+  tab = play(["Lengthen", "Later month", "Shorten"])
+  for _ in 0..5 { tab.click("Later month") }
+  tab.click("Leap month")
+  tab.click("Receive your tablet")
+  expect tab.texts(css("[data-year='0'] .entry")) == ["Thaw 11", "Reed 9", "Sheaf 10", "Frost 10"]
+  expect tab.texts(css("[data-year='1'] .entry"))
+    == ["Thaw 10", "Reed 10", "Sheaf 10", "Leap 7", "Frost 10"]
+  expect tab.texts(css(".decreed .entry")) == ["Thaw 11", "Reed 9", "Leap 7"]
+  expect tab.count(css(".decreed .wedge")) == 2 + 9 + 7
+  expect tab.texts(css("[data-year] > g:nth-of-type(2) .feast-day")) == ["4th", "4th"]
+  expect tab.texts(css(".legend")) == ["Night of Lanterns: full moon"]
+  expect tab.texts(css(".summary")) == ["87 days, measured out by 3 decrees"]
+  expect tab.count(css(".stamp")) == 2 and tab.has_text(css(".praise"), "you could save 1 decree.")
+}
+
+test "a best calendar has three seals, and leads on to the next world" {
+  tab = play(["Lengthen", "Later month", "Shorten", "Receive your tablet"])
+  expect tab.count(css(".stamp")) == 3 and tab.has_text(css(".praise"), "No keeper could")
+  tab.click("Next world")
+  expect tab.is_visible("World 2") and tab.count(css("#tablet")) == 0
+}
+
+test "the tablet is saved as a picture that stands alone" {
+  tab = play(["Lengthen", "Later month", "Shorten", "Receive your tablet", "Save the tablet"])
+  [file] = tab.downloads() else panic("there should be one download")
+  expect file.name == "First Light.svg"
+  expect file.text().contains(`xmlns="http://www.w3.org/2000/svg"`)
+    and file.text().contains("Thaw 11")
+}
+
+test "a festival that's held once is pressed into its own year alone" {
+  tab = play(["Worlds", css("[data-world='5']")])
+  for move in ">>>>L>SL>L>S>>>L>>>S>L".bytes {
+    tab.click(match move {
+      'S' => "Shorten"
+      'L' => "Leap month"
+      else => "Later month"
+    })
+  }
+
+  tab.click("Receive your tablet")
+  expect tab.texts(css("[data-year='2'] .feast-day")) == ["4th", "8th"]
+  expect tab.texts(css("[data-year='3'] .feast-day")) == ["4th", "3rd", "8th"]
+}
