@@ -87,5 +87,8 @@ pub view Tools() {
     >
       <Icon name={icons.eraser}/>"Start over"
     </button>
+    <button class="ghost small" on.click={game.ask_astronomer()}>
+      <Icon name={icons.telescope}/>"Hint"
+    </button>
   </div>
 }

@@ -53,3 +53,17 @@ test "starting over can be undone, and a new decree forgets the redo" {
   tab.click("Shorten")
   expect heading(tab) == "Thaw I 8 days" and tab.is_disabled("Redo")
 }
+
+test "a hint chooses its month, and leaves the decree to the keeper" {
+  tab = open_tab("/")
+  for button in ["Later month", "Shorten", "Later month", "Leap month", "Hint"] {
+    tab.click(button)
+  }
+
+  expect tab.is_visible("The astronomer would lengthen Thaw I.")
+    and heading(tab) == "Thaw I 10 days"
+  for button in ["Lengthen", "Hint"] { tab.click(button) }
+  expect tab.is_visible("The astronomer would strike the leap month after Sheaf I.")
+  for button in ["Strike leap", "Hint"] { tab.click(button) }
+  expect tab.is_visible("The astronomer wouldn’t change a thing.")
+}

@@ -78,6 +78,15 @@ pub fn toggle_leap() {
   proclaim(if @calendar.months[@month].has_leap() { :strike_leap } else { :insert_leap })
 }
 
+pub fn ask_astronomer() {
+  if astronomer.advice(@world, @calendar) is some(decree) {
+    @month = decree.month
+    @news = words.counsel(@world, decree)
+  } else {
+    @news = "The astronomer wouldn’t change a thing."
+  }
+}
+
 pub fn undo_move() {
   var earlier = copy @calendar
   if @history.undo(edit earlier) { adopt(earlier, "Undone.") }

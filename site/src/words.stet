@@ -1,5 +1,5 @@
 // How the page names months, dates and distances.
-import ./calendar { Refusal }
+import ./calendar { Decree, Refusal }
 import ./sky { Need }
 import ./verdict { Verdict }
 import ./world { Occasion, World }
@@ -38,6 +38,18 @@ pub fn decrees(count: Int) -> Text { count.with_noun("decree", "decrees") }
 
 pub fn slide_report(slide: Int) -> Text {
   "Every later date slides {days(slide.abs())} {if slide > 0 { "on" } else { "back" }}."
+}
+
+pub fn counsel(world: World, decree: Decree) -> Text {
+  month = month_title(world, decree.month)
+  deed = match decree.act {
+    :lengthen => "lengthen {month}"
+    :shorten => "shorten {month}"
+    :insert_leap => "put a leap month after {month}"
+    :strike_leap => "strike the leap month after {month}"
+  }
+
+  "The astronomer would {deed}."
 }
 
 pub fn ordinal(number: Int) -> Text {
