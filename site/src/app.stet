@@ -1,22 +1,23 @@
 import icons { Icon }
+import widgets/shortcuts
 import widgets/tooltips { Tooltips }
 import ./desk { Desk, Tools }
 import ./festivals { Festivals, Tally }
 import ./game
+import ./help { Almanac, Help }
+import ./keys
 import ./reward { Reward }
 import ./wheel { Wheel }
 import ./world_picker { WorldPicker }
 
-var is_picking = false
-
 view Page() {
-  <div class="page dark">
-    <header class="masthead">
-      <h1>"Measuring Out the Months"</h1>
-      <button class="ghost small" on.click={@is_picking = true}>
-        <Icon name={icons.orbit}/>"Worlds"
-      </button>
-    </header>
+  var listener = shortcuts.Listener()
+
+  <div
+    class="page dark"
+    on.keydown={if @listener.press(event, keys.commands) is some(move) { keys.run(move) }}
+  >
+    <Masthead/>
     <main>
       <hgroup class="intro">
         <h2><small>"World {game.number}"</small>" {game.world.name}"</h2>
@@ -28,8 +29,25 @@ view Page() {
       if game.is_won { <Reward/> }
       <Tally/>
       <Festivals/>
+      <Almanac/>
     </main>
-    if @is_picking { <WorldPicker on.close={@is_picking = false}/> }
     <Tooltips/>
   </div>
+}
+
+view Masthead() {
+  var shows_worlds = false
+  var shows_help = false
+
+  <header class="masthead">
+    <h1>"Measuring Out the Months"</h1>
+    <button class="ghost small" on.click={@shows_worlds = true}>
+      <Icon name={icons.orbit}/>"Worlds"
+    </button>
+    <button class="ghost small" on.click={@shows_help = true}>
+      <Icon name={icons.book_open}/>"Rules"
+    </button>
+  </header>
+  if @shows_worlds { <WorldPicker on.close={@shows_worlds = false}/> }
+  if @shows_help { <Help on.close={@shows_help = false}/> }
 }

@@ -34,6 +34,11 @@ pub table refusal_reason(refusal: Refusal) -> Str {
 
 pub fn days(count: Int) -> Text { count.with_noun("day", "days") }
 
+pub fn quarters(count: Int) -> Text {
+  fractions: List<Text> = ["", "¼", "½", "¾"]
+  "{count / 4}{fractions[count % 4]}"
+}
+
 pub fn decrees(count: Int) -> Text { count.with_noun("decree", "decrees") }
 
 pub fn slide_report(slide: Int) -> Text {

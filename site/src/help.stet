@@ -1,0 +1,53 @@
+import widgets/dialog { Dialog }
+import widgets/shortcuts
+import ./emblems { NeedEmblem }
+import ./game
+import ./keys
+import ./words
+
+// The lengths that refuse to agree, which double as a key to the spiral.
+pub view Almanac() {
+  world = game.world
+
+  <ul class="almanac" aria-label="Almanac">
+    <li>
+      <NeedEmblem need={:season(:summer)}/>
+      "The sun takes {world.year_days} days, and a year of plain months {world.months_a_year * world.month_days}."
+    </li>
+    <li>
+      <NeedEmblem need={:moon(:full_moon)}/>
+      "The moon takes {words.quarters(world.moon_quarter_days)} days, and a plain month {world.month_days}."
+    </li>
+    <li><NeedEmblem need={:market}/>"The market opens every {world.market_days} days."</li>
+  </ul>
+}
+
+pub view Help(on.close) {
+  <Dialog class="help" aria-label="How to play" on.close={on.close()}>
+    <header>
+      <h2>"How to play"</h2>
+      <button class="ghost" on.click={on.close()}>"Close"</button>
+    </header>
+    <p>
+      <strong>"Time winds outward, clockwise. "</strong>
+      "Each dark tile is a day, with its moon and its season. A pink awning marks a market. "
+      "None of that ever moves."
+    </p>
+    <p>
+      <strong>"The clay months are yours. "</strong>
+      "A decree adds a day to the end of a month, takes one away, or puts a leap month after it. "
+      "Every later date slides, and the festivals with them. A month can gain or lose two days."
+    </p>
+    <p>
+      <strong>"Keep every festival. "</strong>
+      "Pick one, and the days that would suit it are edged in gold. "
+      "If it’s marked +2, it’s two days early, so add two days to the months before its own."
+    </p>
+    <p>
+      <strong>"Use few decrees. "</strong>
+      "One that you reverse costs nothing. Your tablet has three seals for the fewest possible, "
+      "and two if you come within two."
+    </p>
+    <shortcuts.Sheet class="keys" commands={keys.commands}/>
+  </Dialog>
+}
