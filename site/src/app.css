@@ -7,6 +7,14 @@ main { display: flex; flex-direction: column; gap: 0.65rem }
 .intro small { margin-right: 0.3rem; color: var(--faint); font-size: 0.8rem; letter-spacing: 0.12em; text-transform: uppercase }
 .intro p { margin: 0.1rem 0 0; color: var(--faint); font: italic 1.05rem/1.25 var(--font-heading) }
 
+/* On a narrow screen the spiral goes edge to edge, with its buttons below it. */
+@media (max-width: 59.99rem) {
+  .page { max-width: 42rem }
+  .stage { margin-inline: -0.75rem }
+  .stage :global(.zoomable) { padding-bottom: 1.6rem }
+  .masthead button { padding-inline: 0.35rem }
+}
+
 /* On a wide screen the spiral stays in view, and everything else is in a column beside it. */
 @media (min-width: 60rem) {
   .page { position: relative; min-height: 100dvh; padding-left: calc(min(100%, 110rem) - 32rem) }

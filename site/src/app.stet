@@ -1,4 +1,5 @@
 import icons { Icon }
+import extra/zoomable { Zoomable }
 import widgets/shortcuts
 import widgets/tooltips { Tooltips }
 import ./desk { Desk, Tools }
@@ -23,7 +24,7 @@ view Page() {
         <h2><small>"World {game.number}"</small>" {game.world.name}"</h2>
         <p>{game.world.story}</p>
       </hgroup>
-      <div class="stage"><Wheel key={game.number}/></div>
+      <div class="stage"><Zoomable key={game.number} label="The spiral"><Wheel/></Zoomable></div>
       <Desk/>
       <Tools/>
       if game.is_won { <Reward/> }

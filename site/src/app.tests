@@ -1,4 +1,4 @@
-import test_tabs { css, open_tab }
+import test_tabs { css, open_tab, wait }
 
 with test_tabs
 
@@ -24,7 +24,7 @@ test "keys make no decrees behind a dialog" {
 
 test "the almanac gives the world's lengths" {
   expect open_tab("/").texts(css(".almanac li")) == [
-    "The sun takes 44 days, and a year of plain months 40.",
+    "The sun takes 44 days, and a plain year 40.",
     "The moon takes 9¾ days, and a plain month 10.",
     "The market opens every 6 days.",
   ]
@@ -33,4 +33,20 @@ test "the almanac gives the world's lengths" {
 test "pressing things at random breaks nothing" {
   set_time_limit(120s)
   open_tab("/").run_random_steps(120)
+}
+
+test "months and festivals can be picked on the spiral, on a desktop and on a phone" {
+  set_time_limit(120s)
+  tab = open_tab("/")
+  (width, height) = each((1366, 768), (360, 740))
+  tab.resize(width, height)
+  tab.click("Worlds")
+  tab.click(css("[data-world='6']"))
+  tab.click(css("[aria-label='Blaze III'] text"))
+  expect tab.texts(css(".desk h3")) == ["Blaze III 12 days"]
+  wait(1s)
+  tab.click(css("[aria-label='Wool Fair IV'] .token"))
+  expect tab.texts(css(".desk h3")) == ["Blaze IV 12 days"]
+  expect not tab.overflows_horizontally(css("html"))
+  expect not tab.bounding_box(css(".stage")).overlaps(tab.bounding_box(css(".desk")))
 }

@@ -1,4 +1,8 @@
+/* It stays in reach while the festivals are scrolled. */
 .desk {
+  position: sticky;
+  top: 0.4rem;
+  z-index: 1;
   padding: 0.4rem 0.75rem 0.5rem;
   border-radius: 14px;
   background: linear-gradient(160deg, #e6bc90, #cd9766);
@@ -8,8 +12,8 @@
 
 .desk button:focus-visible { outline: 2px solid var(--ink); outline-offset: 2px }
 .chooser { display: flex; align-items: center; justify-content: space-between; margin-bottom: 0.3rem }
-h3 { margin: 0; color: inherit; font-size: 1.3rem; font-weight: 700 }
-h3 small { color: inherit; font-size: 1rem; font-weight: 400 }
+h3 { margin: 0; color: inherit; font-size: min(1.3rem, 4.6vw); font-weight: 700; white-space: nowrap }
+h3 small { color: inherit; font-size: min(1rem, 3.4vw); font-weight: 400 }
 .step { display: grid; place-items: center; width: 2.75rem; height: 2.25rem; border-radius: 8px; color: inherit }
 .step:hover { background: #fff4 }
 .step:disabled { opacity: 0.3 }

@@ -30,7 +30,7 @@ table season_icon(season: Season) -> Drawing {
 
 // A festival's picture for use inside a drawing, where it's centered on the origin.
 pub view FeastEmblem(feast: Feast, size: F64) {
-  <g transform="scale({(size / 24.0).round_to(3)}) translate(-12 -12)">
+  <g pointer-events="none" transform="scale({(size / 24.0).round_to(3)}) translate(-12 -12)">
     <Icon name={feast_icon(feast)}/>
   </g>
 }

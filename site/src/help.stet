@@ -12,7 +12,7 @@ pub view Almanac() {
   <ul class="almanac" aria-label="Almanac">
     <li>
       <NeedEmblem need={:season(:summer)}/>
-      "The sun takes {world.year_days} days, and a year of plain months {world.months_a_year * world.month_days}."
+      "The sun takes {world.year_days} days, and a plain year {world.months_a_year * world.month_days}."
     </li>
     <li>
       <NeedEmblem need={:moon(:full_moon)}/>

@@ -6,4 +6,4 @@
 .leap { fill: #8fc7d1 }
 .month[aria-pressed="true"] .leap { fill: #c6eef4 }
 text { fill: var(--ink) }
-.change { fill: #701200; font-weight: 700 }
+.changed text { fill: #701200; font-weight: 700 }

@@ -13,16 +13,14 @@ pub const band_middle = 0.28
 const joint = 0.07
 
 pub view MonthBand(stretches: List<Stretch>) {
-  <g style.font-size="{(Spiral(game.sky).pitch * 0.24).round_to(1)}px">
-    for index, stretch in stretches key index { <MonthTile index={index} stretch={stretch}/> }
-  </g>
+  for index, stretch in stretches key index { <MonthTile index={index} stretch={stretch}/> }
 }
 
 view MonthTile(index: Int, stretch: Stretch) {
   month = game.calendar.months.get(index) else return
-  coil = Spiral(game.sky)
   title = month_title(game.world, index)
   change = month.days - game.world.month_days
+  (from, to) = room_for_name(index, stretch)
 
   <g
     class="month"
@@ -34,48 +32,53 @@ view MonthTile(index: Int, stretch: Stretch) {
     on.click={game.choose_month(index)}
     on.keydown.enter={game.choose_month(index)}
   >
-    <path
-      class="tile"
-      d={coil.band(stretch.start + joint, stretch.end - joint, band_inner, band_outer)}
-    />
-    <path
-      id="month-{index}"
-      fill="none"
-      d={coil.label_line(label_day(index, stretch), band_middle)}
-    />
-    <text>
-      <textPath href="#month-{index}" startOffset="50%">
-        {title}
-        if change != 0 { <tspan class="change">" {signed(change)}"</tspan> }
-      </textPath>
-    </text>
-    if stretch.leap_end - stretch.end > 2.0 * joint { <LeapTile index={index} stretch={stretch}/> }
+    <path class="tile" d={outline(stretch.start, stretch.end)}/>
+    <g class.changed={change != 0}>
+      <Label
+        id="month-{index}"
+        from={from}
+        to={to}
+        text={if change == 0 { title } else { "{title} {signed(change)}" }}
+      />
+    </g>
+    if stretch.leap_end - stretch.end > 2.0 * joint {
+      <path class="leap" d={outline(stretch.end, stretch.leap_end)}/>
+      <Label id="leap-{index}" from={stretch.end} to={stretch.leap_end} text="Leap"/>
+    }
   </g>
 }
 
-view LeapTile(index: Int, stretch: Stretch) {
-  coil = Spiral(game.sky)
-  middle = (stretch.end + stretch.leap_end) / 2.0
+fn outline(from: F64, to: F64) -> Text {
+  Spiral(game.sky).band(from + joint, to - joint, band_inner, band_outer)
+}
 
-  <path
-    class="leap"
-    d={coil.band(stretch.end + joint, stretch.leap_end - joint, band_inner, band_outer)}
-  />
-  <path id="leap-{index}" fill="none" d={coil.label_line(middle, band_middle)}/>
-  <text><textPath href="#leap-{index}" startOffset="50%">"Leap"</textPath></text>
+// A label shrinks where it has to, going by letters that are about half as wide as they're tall.
+view Label(id: HtmlName, from: F64, to: F64, text: Str) {
+  coil = Spiral(game.sky)
+  middle = (from + to) / 2.0
+  room = (to - from) * coil.day_width(middle, band_middle)
+  size = (1.85 * room / F64(text.char_count())).clamp(0.0, coil.pitch * 0.25)
+
+  <path id={id} fill="none" d={coil.label_line(middle, band_middle)}/>
+  <text font-size={size.round_to(1)}>
+    <textPath href="#{id}" startOffset="50%">{text}</textPath>
+  </text>
 }
 
 pub fn has_room_before(date: Date) -> Bool { date.day * 2 > game.world.month_days }
 
-// A month's name goes on whichever side of its festival has more room.
-fn label_day(index: Int, stretch: Stretch) -> F64 {
-  occasions = game.world.occasions()
-  held = occasions.first_where(it => it.date.month == index)
-    else return (stretch.start + stretch.end) / 2.0
-  festival_ends = stretch.start + F64(held.date.day)
-  if has_room_before(held.date) {
-    (stretch.start + festival_ends - 2.5) / 2.0
+// A month's name goes on whichever side of its festival has more room, clear of the marker and of
+// the badge that it has until it's kept.
+fn room_for_name(index: Int, stretch: Stretch) -> (F64, F64) {
+  found = game.verdicts.first_where(verdict => verdict.occasion.date.month == index)
+  held = found else return (stretch.start, stretch.end)
+  coil = Spiral(game.sky)
+  marker = stretch.start + F64(held.occasion.date.day) - 0.5
+  reach =
+    coil.pitch * (if held.is_kept() { 0.27 } else { 0.64 }) / coil.day_width(marker, band_middle)
+  if has_room_before(held.occasion.date) {
+    (stretch.start, marker - reach)
   } else {
-    (festival_ends + stretch.end + 1.5) / 2.0
+    (marker + reach, stretch.end)
   }
 }

@@ -36,6 +36,11 @@ pub fn Spiral.point(self, day: F64, lane: F64) -> Point {
   polar(turns, hub_radius + @pitch * (turns + lane))
 }
 
+pub fn Spiral.day_width(self, day: F64, lane: F64) -> F64 {
+  place = @point(day, lane)
+  tau * place.x.hypot(place.y) / @year_days
+}
+
 fn Spiral.points(self, from: F64, to: F64, lane: F64) -> Text {
   steps = ((to - from).abs() * 3.0).ceil().to_int_clamped(1, 2000)
   days = List.filled_by(steps + 1, step => from + (to - from) * F64(step) / F64(steps))
