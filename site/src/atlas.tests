@@ -8,8 +8,9 @@ test "the near worlds take as many decrees as a separate program found" {
 
 test "every world is a puzzle, and advice finishes it in the fewest decrees" {
   set_time_limit(120s)
-  world = world_at(each(1..=world_count))
-  fewest = fewest_decrees(world) else panic("{world.name} can't be finished")
+  number = each(1..=world_count)
+  (world, fewest) = (world_at(number), fewest_at(number))
+  expect fewest_decrees(world) == fewest
   var calendar = Calendar(world.custom())
   expect fewest >= 2 and judge_all(world, calendar).all(verdict => verdict.gap is not none)
   for _ in 0..fewest {

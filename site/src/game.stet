@@ -2,7 +2,7 @@
 import storage
 import extra/undo { History }
 import ./astronomer
-import ./atlas { WorldNumber, world_at }
+import ./atlas { WorldNumber, fewest_at, world_at }
 import ./calendar as calendars { Act, Calendar, Decree }
 import ./progress as saving { Progress }
 import ./verdict { is_finished, judge_all }
@@ -28,7 +28,7 @@ var history = History<Calendar>.new()
 // The world and its sky follow from the number alone, so no decree can change them.
 pub live world = world_at(@number)
 pub live sky = @world.sky()
-pub live fewest = astronomer.fewest_decrees(@world) else panic("this world can't be finished")
+pub live fewest = fewest_at(@number)
 
 pub live calendar = @progress.calendar(@number, @world.custom())
 pub live verdicts = judge_all(@world, @calendar)

@@ -1,6 +1,6 @@
 import widgets/dialog { Dialog }
-import ./astronomer { fewest_decrees }
-import ./atlas { WorldNumber, near_worlds, world_at, world_count }
+import ./astronomer
+import ./atlas { WorldNumber, fewest_at, near_worlds, world_count }
 import ./game
 import ./seals { Seals }
 
@@ -37,9 +37,8 @@ view WorldButton(number: WorldNumber, on.visit) {
       <b>{number}</b>
       if near_worlds.get(number - 1) is some(world) { " {world.name}" }
     </span>
-    if game.progress.best(number) is some(best)
-        and fewest_decrees(world_at(number)) is some(fewest) {
-      <small><Seals count={astronomer.seals(best, fewest)}/></small>
+    if game.progress.best(number) is some(best) {
+      <small><Seals count={astronomer.seals(best, fewest_at(number))}/></small>
     }
   </button>
 }
