@@ -111,6 +111,17 @@ pub proof fn each_date_has_its_own_day(calendar: Calendar, date: Date) {
   claim if calendar.day_of(date) is some(day) { calendar.date_of(day) == date }
 }
 
+// Tomorrow is the next day of the same month, or else the first day of the month that follows.
+pub proof fn dates_run_in_order(calendar: Calendar, today: Date, tomorrow: Date) {
+  require calendar.day_of(today) is some(day) and calendar.day_of(tomorrow) == day + 1
+  claim if tomorrow.month == today.month and tomorrow.is_leap == today.is_leap {
+    tomorrow.day == today.day + 1
+  } else {
+    tomorrow.day == 1
+      and tomorrow.month == (if tomorrow.is_leap { today.month } else { today.month + 1 })
+  }
+}
+
 // How many days an act slides the dates after it.
 pub fn Custom.slide(self, act: Act) -> Int {
   match act {
