@@ -70,8 +70,9 @@ pub fn has_room_before(date: Date) -> Bool { date.day * 2 > game.world.month_day
 // A month's name goes on whichever side of its festival has more room, clear of the marker and of
 // the badge that it has until it's kept.
 fn room_for_name(index: Int, stretch: Stretch) -> (F64, F64) {
-  found = game.verdicts.first_where(verdict => verdict.occasion.date.month == index)
-  held = found else return (stretch.start, stretch.end)
+  held = game.verdicts.first_where(verdict => verdict.occasion.date.month == index)
+    else return (stretch.start, stretch.end)
+
   coil = Spiral(game.sky)
   marker = stretch.start + F64(held.occasion.date.day) - 0.5
   reach =
