@@ -1,4 +1,4 @@
-import test_tabs { BrowserTab, css, open_tab }
+import test_tabs { BrowserTab, css, open_tab, wait }
 
 with test_tabs
 
@@ -66,4 +66,13 @@ test "a hint chooses its month, and leaves the decree to the keeper" {
   expect tab.is_visible("The astronomer would strike the leap month after Sheaf I.")
   for button in ["Strike leap", "Hint"] { tab.click(button) }
   expect tab.is_visible("The astronomer wouldn’t change a thing.")
+}
+
+test "each button says how far it slides, and the spiral shows the month that it's for" {
+  tab = open_tab("/")
+  expect tab.texts(css(".act small")) == ["−1 day", "+1 day", "+7 days"]
+  for button in ["Later month", "Leap month"] { tab.click(button) }
+  expect tab.texts(css(".act small")) == ["−1 day", "+1 day", "−7 days"]
+  wait(1s)
+  expect tab.texts(css(".month[aria-pressed='true'] text")) == ["Reed I", "Leap"]
 }

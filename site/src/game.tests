@@ -1,4 +1,5 @@
 import test_tabs { BrowserTab, css, open_tab }
+import ./moon { lit_part }
 
 with test_tabs
 
@@ -84,4 +85,18 @@ test "a world's seals are for the best calendar that was ever finished there" {
   tab = open_tab("/")
   for button in ["Lengthen", "Later month", "Shorten", "Start over", "Worlds"] { tab.click(button) }
   expect tab.count(css(".world .seals")) == 1 and tab.count(css("[data-world='1'] .earned")) == 3
+}
+
+test "a festival's card draws the moon that it needs" {
+  tab = open_tab("/")
+  travel(tab, 6)
+  expect tab.attribute(css(".heading .moon path"), "d") == lit_part(0.75)
+}
+
+test "a worse finish doesn't take away a seal" {
+  tab = open_tab("/")
+  for key in ["w", "d", "s", "d", "d", "d", "d", "e"] { tab.press(key) }
+  expect tab.is_visible("Receive your tablet") and decrees(tab) == "3 decrees"
+  tab.click("Worlds")
+  expect tab.count(css("[data-world='1'] .earned")) == 3
 }
