@@ -20,6 +20,10 @@
   --font-heading: "Iowan Old Style", "Palatino Linotype", Palatino, Georgia, "Liberation Serif", serif;
 }
 
+@media (min-width: 100rem) and (min-height: 58rem) {
+  :root { font-size: 118% }
+}
+
 .spring { --season: #8fd47f }
 .summer { --season: #f5d75e }
 .autumn { --season: #f58c54 }

@@ -26,8 +26,8 @@ view Page() {
       </hgroup>
       <div class="stage"><Zoomable key={game.number} label="The spiral"><Wheel/></Zoomable></div>
       <Desk/>
-      <Tools/>
       if game.is_won { <Reward/> }
+      <Tools/>
       <Tally/>
       <Festivals/>
       <Almanac/>
