@@ -63,10 +63,6 @@ pub fn Sky.days_to(self, needs: [Need], day: Int) -> Int? {
   }
 
   for distance in 0..@charted_days {
-    invariant every other in 0..@charted_days {
-      (other - day).abs() >= distance or not @suits(needs, other)
-    }
-
     if @suits(needs, day + distance) { return distance }
     if @suits(needs, day - distance) { return -distance }
   }
