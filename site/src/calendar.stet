@@ -33,13 +33,19 @@ pub type Calendar { pub readonly custom: Custom, pub readonly months: List<Month
   claim every month in @months { @custom.allows(month) }
 
 pub fn Calendar.new(custom: Custom) -> Calendar {
-  claim result.custom == custom
+  claim result.custom == custom and result.decree_count() == 0
+  claim every month in result.months { month.days == custom.month_days and month.leap_days == 0 }
 
   Calendar { custom, months: List.filled(custom.month_count, Month { days: custom.month_days }) }
 }
 
 // The calendar with these months, or none if no decrees could have made it.
 pub fn Calendar.with_months(custom: Custom, months: [Month]) -> Calendar? {
+  claim if result is some(made) { made.custom == custom and made.months == months }
+  claim every calendar: Calendar {
+    if calendar.custom == custom and calendar.months == months { result == calendar }
+  }
+
   if months.size != custom.month_count or months.sum(span) > custom.horizon() { return none }
   if not months.all(month => custom.allows(month)) { return none }
   Calendar { custom, months }
@@ -133,6 +139,18 @@ pub fn Custom.slide(self, act: Act) -> Int {
 }
 
 pub fn Calendar.refusal(self, decree: Decree) -> Refusal? {
+  // A decree is allowed exactly when it leaves its month within two days of the usual, with one
+  // leap month or none, and leaves the calendar within the horizon.
+  claim (result is none)
+    == (@months.get(decree.month) is some(month)
+      and @day_count() + @custom.slide(decree.act) <= @custom.horizon()
+      and match decree.act {
+        :lengthen => month.days + 1 <= @custom.month_days + 2
+        :shorten => month.days - 1 >= @custom.month_days - 2
+        :insert_leap => month.leap_days == 0
+        :strike_leap => month.leap_days != 0
+      })
+
   month = @months.get(decree.month) else return :no_such_month
   slide = @custom.slide(decree.act)
   match decree.act {
@@ -181,6 +199,28 @@ pub fn Calendar.enact(edit self, decree: Decree) -> Bool {
 
 // The calendar as it would be after a decree.
 pub fn Calendar.after(self, decree: Decree) -> Calendar {
+  spec is_allowed = @refusal(decree) is none
+  claim is_allowed or identical(result, self)
+  claim result.custom == @custom
+
+  // A decree does what it says to its own month, and nothing to any other.
+  claim if is_allowed {
+    (was, now) = (@months[decree.month], result.months[decree.month])
+    match decree.act {
+      :lengthen => now.days == was.days + 1 and now.leap_days == was.leap_days
+      :shorten => now.days == was.days - 1 and now.leap_days == was.leap_days
+      :insert_leap => now.days == was.days and now.leap_days == @custom.leap_days
+      :strike_leap => now.days == was.days and now.leap_days == 0
+    }
+  }
+
+  claim every index in 0..@months.size {
+    index == decree.month or result.months[index] == @months[index]
+  }
+
+  // It's counted, or it takes one back. So no calendar can be reached in fewer than its count.
+  claim if is_allowed { (result.decree_count() - @decree_count()).abs() == 1 }
+
   var next = self
   _ = next.enact(decree)
   next
@@ -200,5 +240,16 @@ pub proof fn earlier_dates_stand(calendar: Calendar, decree: Decree, day: Int) {
   if calendar.date_of(day) is some(date) {
     prove date.month <= decree.month
     each_date_has_its_own_day(calendar.after(decree), date)
+  }
+}
+
+// Every date after the end of the decree's month slides by the same number of days. That includes
+// the month's own leap month, unless the decree strikes it.
+pub proof fn later_dates_slide(calendar: Calendar, decree: Decree, date: Date) {
+  require calendar.refusal(decree) is none
+  require date.month > decree.month
+    or (date.month == decree.month and date.is_leap and decree.act != :strike_leap)
+  claim if calendar.day_of(date) is some(day) {
+    calendar.after(decree).day_of(date) == day + calendar.custom.slide(decree.act)
   }
 }

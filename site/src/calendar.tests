@@ -2,7 +2,7 @@ const custom = Custom { month_count: 4, month_days: 10, leap_days: 7, spare_days
 
 fn enacted(decrees: [(Act, Int)]) -> Calendar {
   var calendar = Calendar(custom)
-  for (act, month) in decrees { _ = calendar.enact(Decree { act, month }) }
+  for (act, month) in decrees { calendar = calendar.after(Decree { act, month }) }
   calendar
 }
 
