@@ -23,6 +23,9 @@ pub data Sky {
 }
 
 pub fn Sky.season_on(self, day: Int) -> Season {
+  // A day has the season of the quarter of the year in which it dawns.
+  claim Int(result) * @year_days <= day.floor_mod(@year_days) * 4 < (Int(result) + 1) * @year_days
+
   Season.all[day.floor_mod(@year_days) * 4 / @year_days]
 }
 
@@ -49,18 +52,31 @@ pub fn Sky.meets(self, need: Need, day: Int) -> Bool {
 }
 
 pub fn Sky.suits(self, needs: [Need], day: Int) -> Bool {
+  claim result == (0 <= day < @charted_days and every need in needs { @meets(need, day) })
+
   0 <= day < @charted_days and needs.all(need => @meets(need, day))
 }
 
+// Whether `gap` leads from `day` to the nearest charted day that meets all the needs, or is none
+// because there isn't one. Of two that are equally near, it has to be the one ahead.
+pub spec fn Sky.is_gap(self, needs: [Need], day: Int, gap: Int?) -> Bool {
+  match gap {
+    none => every other in 0..@charted_days { not @suits(needs, other) }
+    some(ahead) => 0 <= day + ahead < @charted_days
+      and @suits(needs, day + ahead)
+      and every other in 0..@charted_days {
+        if @suits(needs, other) {
+          (other - day).abs() > ahead.abs() or other == day + ahead or other == day - ahead.abs()
+        }
+      }
+  }
+}
+
 // How far it is from `day` to the nearest charted day that meets all the needs. That's negative if
-// the nearest is behind. Of two that are equally near, it's the one ahead.
+// the nearest is behind.
 pub fn Sky.days_to(self, needs: [Need], day: Int) -> Int? {
   require 0 <= day < @charted_days
-  claim (result is none) == (every other in 0..@charted_days { not @suits(needs, other) })
-  claim if result is some(gap) { @suits(needs, day + gap) }
-  claim if result is some(gap) {
-    every other in 0..@charted_days { (other - day).abs() >= gap.abs() or not @suits(needs, other) }
-  }
+  claim @is_gap(needs, day, result)
 
   for distance in 0..@charted_days {
     if @suits(needs, day + distance) { return distance }

@@ -32,3 +32,36 @@ test "days that aren't charted don't count" {
   expect sky.days_to([:season(:winter)], 0) == 32
   expect sky.days_to([:market, :moon(:full_moon)], 30) is none
 }
+
+// Follows the moon from one phase to the next, and the sun and the market from day to day, without
+// the remainders that the sky itself uses.
+test "the sky agrees with watching it" (
+  year_days: Period,
+  moon_quarter_days: Period,
+  market_days: Period,
+) {
+  watched = Sky { year_days, moon_quarter_days, market_days, charted_days: 300 }
+  var phases = Set<(Int, Phase)>(), time = 0.0
+  while time < 300.0 {
+    for phase in Phase.all {
+      _ = phases.add((time.floor().to_int_clamped(0, 999), phase))
+      time += F64(moon_quarter_days) / 16.0
+    }
+  }
+
+  var since_spring = 0, since_market = 0
+  for day in 0..300 {
+    passed = [0.25, 0.5, 0.75].count(part => F64(since_spring) >= part * F64(year_days))
+    for season in Season.all {
+      expect watched.meets(:season(season), day) == (Int(season) == passed)
+    }
+
+    for phase in Phase.all {
+      expect watched.meets(:moon(phase), day) == phases.has((day, phase))
+    }
+
+    expect watched.meets(:market, day) == (since_market == 0)
+    since_spring = if since_spring + 1 == year_days { 0 } else { since_spring + 1 }
+    since_market = if since_market + 1 == market_days { 0 } else { since_market + 1 }
+  }
+}

@@ -14,14 +14,9 @@ pub fn judge(sky: Sky, calendar: Calendar, occasion: Occasion) -> Verdict {
   claim result.is_kept() == (every need in occasion.needs { sky.meets(need, result.day) })
 
   // Moving the festival by its gap would keep it, and no smaller move would.
-  claim if result.gap is some(gap) {
-    sky.suits(occasion.needs, result.day + gap) and every day in 0..sky.charted_days {
-      (day - result.day).abs() >= gap.abs() or not sky.suits(occasion.needs, day)
-    }
-  }
-
-  claim if result.gap is none {
-    every day in 0..sky.charted_days { not sky.suits(occasion.needs, day) }
+  claim sky.is_gap(occasion.needs, result.day, result.gap)
+  claim result.need_gaps.size == occasion.needs.size and every index, need in occasion.needs {
+    sky.is_gap([need], result.day, result.need_gaps[index])
   }
 
   day = calendar.day_of(occasion.date) else panic("a festival's date is missing from the calendar")
