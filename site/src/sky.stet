@@ -35,7 +35,10 @@ pub fn Sky.is_market(self, day: Int) -> Bool { day.floor_mod(@market_days) == 0 
 pub fn Sky.has_phase(self, day: Int, phase: Phase) -> Bool {
   // In sixteenths of a day, the time from one phase to the next is a whole number.
   between_phases = @moon_quarter_days
-  until_phase = (Int(phase) * between_phases - day * 16).floor_mod(4 * between_phases)
+
+  // Four moons take a whole number of days, and then the phases repeat.
+  dawn = day.floor_mod(@moon_quarter_days) * 16
+  until_phase = (Int(phase) * between_phases - dawn).floor_mod(4 * between_phases)
   until_phase < 16
 }
 
@@ -53,6 +56,7 @@ pub fn Sky.meets(self, need: Need, day: Int) -> Bool {
 
 pub fn Sky.suits(self, needs: [Need], day: Int) -> Bool {
   claim result == (0 <= day < @charted_days and every need in needs { @meets(need, day) })
+  claim never panics
 
   0 <= day < @charted_days and needs.all(need => @meets(need, day))
 }
@@ -77,6 +81,7 @@ pub spec fn Sky.is_gap(self, needs: [Need], day: Int, gap: Int?) -> Bool {
 pub fn Sky.days_to(self, needs: [Need], day: Int) -> Int? {
   require 0 <= day < @charted_days
   claim @is_gap(needs, day, result)
+  claim (result == 0) == (every need in needs { @meets(need, day) })
 
   for distance in 0..@charted_days {
     if @suits(needs, day + distance) { return distance }

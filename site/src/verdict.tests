@@ -27,3 +27,10 @@ test "each need has a gap of its own, which may point the other way" {
   fair = judge_all(tiny_world, decreed(tiny_world, []))[2]
   expect fair.need_gaps == [-1, 3]
 }
+
+test "each festival is listed once for each of its years, in order" {
+  listed =
+    World { ..tiny_world, years: 4 }.occasions().map(it => (it.feast, it.year, it.date.month))
+  expect listed
+    == [(:lanterns, 0, 0), (:lanterns, 1, 2), (:lanterns, 2, 4), (:lanterns, 3, 6), (:wool, 1, 3)]
+}

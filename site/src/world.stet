@@ -61,8 +61,30 @@ pub fn World.custom(self) -> Custom {
   }
 }
 
+// Whether the occasion is this festival, on its date in one of the years in which it's held.
+pub spec fn World.holds(self, festival: Festival, occasion: Occasion) -> Bool {
+  0 <= occasion.year < @years
+    and (if festival.only_year is some(only) { occasion.year == only })
+    and occasion.feast == festival.feast
+    and occasion.needs == festival.needs
+    and occasion.date.month == occasion.year * @months_a_year + festival.month
+    and occasion.date.day == festival.day
+    and not occasion.date.is_leap
+}
+
 // Lists each festival's years in turn.
 pub fn World.occasions(self) -> List<Occasion> {
+  // No festival misses a year in which it's held, and nothing else is listed.
+  claim every festival in @festivals {
+    every occasion: Occasion {
+      if @holds(festival, occasion) { result.has(occasion) }
+    }
+  }
+
+  claim every occasion in result {
+    any festival in @festivals { @holds(festival, occasion) }
+  }
+
   var occasions = List<Occasion>()
   for festival in @festivals {
     for year in 0..@years {
