@@ -2,14 +2,23 @@ import icons { Icon }
 import extra/zoomable { Zoomable }
 import widgets/shortcuts
 import widgets/tooltips { Tooltips }
+import ./atlas { world_at }
 import ./desk { Desk, Tools }
 import ./festivals { Festivals, Tally }
 import ./game
 import ./help { Almanac, Help }
 import ./keys
+import ./progress { Progress }
 import ./reward { Reward }
+import ./verdict { is_finished }
 import ./wheel { Wheel }
 import ./world_picker { WorldPicker }
+
+// Whichever handler saves a calendar, it earns a result exactly when it finishes the world that
+// it's saved under.
+claim before Progress.note(_, number, calendar, is_done) {
+  is_done == is_finished(world_at(number), calendar)
+}
 
 view Page() {
   var listener = shortcuts.Listener()

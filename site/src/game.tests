@@ -1,5 +1,7 @@
+import json
 import test_tabs { BrowserTab, css, open_tab }
 import ./moon { lit_part }
+import ./progress { Progress }
 
 with test_tabs
 
@@ -99,4 +101,14 @@ test "a worse finish doesn't take away a seal" {
   expect tab.is_visible("Receive your tablet") and decrees(tab) == "3 decrees"
   tab.click("Worlds")
   expect tab.count(css("[data-world='1'] .earned")) == 3
+}
+
+test "what's saved is the calendar, and just the result that it earned" {
+  tab = open_tab("/")
+  for key in ["w", "d", "d", "d", "d", "d", "e", "a", "a", "a", "a", "s"] { tab.press(key) }
+  months = `{"days":11},{"days":9},{"days":10},{"days":10},{"days":10},{"days":10,"leap_days":7},{"days":10},{"days":10}`
+  expect json.try_decode<Progress>(tab.stored(:local, "progress") else "")
+    == json.decode<Progress>(`{"records":[[1,{"best":3,"months":[` + months + "]}]]}")
+  tab.click("Worlds")
+  expect tab.count(css("[data-world='1'] .earned")) == 2
 }

@@ -10,11 +10,17 @@ pub data Progress is Json { last_world: WorldNumber = 1, records: Map<Int, Recor
 
 // Saved months that don't fit the world's custom are ignored.
 pub fn Progress.calendar(self, number: Int, custom: Custom) -> Calendar {
+  claim result.custom == custom
+  claim result.decree_count() == 0
+    or (@records.get(number) is some(record) and result.months == record.months)
+
   record = @records.get(number) else return Calendar(custom)
   Calendar.with_months(custom, record.months) else Calendar(custom)
 }
 
 pub fn Progress.best(self, number: Int) -> Int? {
+  claim result == (if @records.has(number) { @records[number].best } else { none })
+
   record = try @records.get(number)
   record.best
 }
@@ -28,6 +34,20 @@ pub fn Progress.note(edit self, number: Int, calendar: Calendar, is_finished: Bo
   claim every world: Int {
     (is_finished and world == number) or @best(world) == (old self).best(world)
   }
+
+  // A finished calendar earns just its own count, unless an earlier result was better.
+  claim if is_finished {
+    (earned, before) = (calendar.decree_count(), (old self).best(number))
+    @best(number) == (if before is some(better) and better < earned { better } else { earned })
+  }
+
+  // The calendar comes back as it was recorded, and nothing else that's saved is touched.
+  claim @calendar(number, calendar.custom) == calendar
+  claim every world: Int {
+    world == number or @records.get(world) == (old @records).get(world)
+  }
+
+  claim @last_world == old @last_world
 
   edit record = @records.get_or_insert(number, Record {})
   record.months = calendar.months
