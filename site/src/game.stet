@@ -30,6 +30,9 @@ pub live world = world_at(@number)
 pub live sky = @world.sky()
 pub live fewest = fewest_at(@number)
 
+// Every page test checks this after each of its steps.
+tested claim @sky == @world.sky()
+
 pub live calendar = @progress.calendar(@number, @world.custom())
 pub live verdicts = judge_all(@world, @calendar)
 pub live kept_count = @verdicts.count(verdict => verdict.is_kept())

@@ -38,6 +38,45 @@ test "the months are drawn over the days that they have, and the sky stays put" 
   expect days_matching(tab, " .phase [d='{lit_part(0.5)}']") == full_moons
 }
 
+// A selector for an element as it's drawn now, which stops matching if the attribute changes.
+fn as_drawn(tab: BrowserTab, selector: Str, attribute: Str) -> Text {
+  value = tab.attribute(css(selector), attribute) else panic("that isn't drawn")
+  "{selector}[{attribute}='{value}']"
+}
+
+// Selectors for each day's season and place, its moon's shape and place, and any market.
+fn sky_as_drawn(tab: BrowserTab) -> List<Text> {
+  var parts = List<Text>()
+  for number in 0..tab.count(css(".day")) {
+    day = as_drawn(tab, ".day[data-day='{number}']", "class")
+    parts.push(as_drawn(tab, "{day} > .night", "d"))
+    parts.push(as_drawn(tab, as_drawn(tab, "{day} > g", "transform") + " > .moon > path", "d"))
+    if tab.count(css("{day} > .awning")) > 0 { parts.push("{day} > .awning") }
+  }
+
+  parts
+}
+
+test "no decree in any month moves a moon, a season or a market, however many stand" {
+  set_time_limit(120s)
+  (number, decrees) = each((1, 16), (6, 40), (20, 40))
+  tab = open_tab("/")
+  tab.store(:local, "progress", "\{\"last_world\":{number}}")
+  tab.reload()
+  tab.set_frame_rate(2)
+  (parts, almanac) = (sky_as_drawn(tab), tab.texts(css(".almanac li")))
+  for month in 0..tab.count(css(".month")) {
+    // Each month gets two decrees that stand, of every kind in turn.
+    for key in ["sed", "ssd", "eessd", "wwd"][month % 4].chars { tab.press("{key}") }
+    wait(1s)
+    expect tab.count(css(parts.join(", "))) == parts.size
+    expect tab.count(css(".day path")) == parts.size
+    expect tab.texts(css(".almanac li")) == almanac
+  }
+
+  expect tab.texts(css(".tally strong"))[1] == "{decrees} decrees"
+}
+
 fn is_framing(tab: BrowserTab, festival: Str, day: F64) -> Bool {
   frame = tab.attribute(css("[aria-label='{festival}'] .frame"), "d")
   frame == Spiral(world_at(1).sky()).band(day, day + 1.0, 0.53, 0.93)
