@@ -1,5 +1,7 @@
 import json
 import test_tabs { BrowserTab, css, open_tab }
+import ./atlas { fewest_at, world_at, world_count }
+import ./helpers { open_world }
 import ./moon { lit_part }
 import ./progress { Progress }
 
@@ -111,4 +113,22 @@ test "what's saved is the calendar, and just the result that it earned" {
     == json.decode<Progress>(`{"records":[[1,{"best":3,"months":[` + months + "]}]]}")
   tab.click("Worlds")
   expect tab.count(css("[data-world='1'] .earned")) == 2
+}
+
+// The page makes its worlds in JavaScript, which the tests of the atlas don't run.
+test "the page shows each world as the atlas has it, with each festival's years on its own card" {
+  set_time_limit(120s)
+  visited = each(1..=world_count)
+  (tab, expected) = (open_world(visited), world_at(visited))
+  expect tab.texts(css(".intro h2")) == ["World {visited} {expected.name}"]
+  expect tab.count(css(".day")) == expected.sky().charted_days
+  expect tab.texts(css(".tally > span"))[1] == "0 decrees · it can be done in {fewest_at(visited)}"
+  expect tab.count(css(".festivals > li")) == expected.festivals.size
+  for index, festival in expected.festivals {
+    card = ".festivals > li:nth-child({index + 1})"
+    years = if festival.only_year is none { expected.years } else { 1 }
+    expect tab.has_text(css("{card} h3"), "{festival.feast.title} {festival.day}")
+    expect tab.count(css("{card} .year")) == years
+    expect tab.count(css("{card} .year[aria-label^='{festival.feast.title}']")) == years
+  }
 }

@@ -1,3 +1,4 @@
+import test_tabs { BrowserTab, open_blank_tab }
 import ./calendar { Act, Calendar, Decree }
 import ./world { Festival, World }
 
@@ -26,4 +27,11 @@ pub fn decreed(world: World, decrees: [(Act, Int)]) -> Calendar {
   }
 
   calendar
+}
+
+pub fn open_world(number: Int) -> BrowserTab {
+  tab = open_blank_tab()
+  tab.store(:local, "progress", `{"last_world":` + "{number}}")
+  tab.visit("/")
+  tab
 }

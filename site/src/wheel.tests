@@ -1,5 +1,6 @@
 import test_tabs { BrowserTab, css, open_tab, wait }
 import ./atlas { world_at }
+import ./helpers { open_world }
 import ./moon { lit_part }
 import ./spiral { Spiral }
 
@@ -60,9 +61,7 @@ fn sky_as_drawn(tab: BrowserTab) -> List<Text> {
 test "no decree in any month moves a moon, a season or a market, however many stand" {
   set_time_limit(120s)
   (number, decrees) = each((1, 16), (6, 40), (20, 40))
-  tab = open_tab("/")
-  tab.store(:local, "progress", "\{\"last_world\":{number}}")
-  tab.reload()
+  tab = open_world(number)
   tab.set_frame_rate(2)
   (parts, almanac) = (sky_as_drawn(tab), tab.texts(css(".almanac li")))
   for month in 0..tab.count(css(".month")) {
