@@ -1,11 +1,31 @@
 // The astronomer knows the fewest decrees that finish a world, and can advise on the next one.
 import ./calendar { Act, Calendar, Custom, Decree, Month, decrees_between, most_change, span }
-import ./world { World }
+import ./sky { Sky }
+import ./verdict { finishes, keeps }
+import ./world { Occasion, World }
+
+part proofs/astronomer
 
 // A choice of the first few months. `detour` counts the decrees between it and the keeper's own.
 data Route { months: List<Month> = [], decrees: Int = 0, detour: Int = 0 }
 
+// How many decrees it takes to turn the months at the start of `from` into those of `to`.
+spec fn decrees_apart(from: [Month], to: [Month]) -> Int {
+  claim result >= 0
+
+  last = to.size - 1
+  if not 0 <= last < from.size { return 0 }
+  decrees_apart(from, to[..last]) + decrees_between(from[last], to[last])
+}
+
+// The calendar is one of this world's, and keeps all its festivals.
+spec fn solves(world: World, calendar: Calendar) -> Bool {
+  calendar.custom == world.custom() and finishes(world, calendar)
+}
+
 fn month_choices(custom: Custom) -> List<Month> {
+  claim every month: Month { result.has(month) == custom.allows(month) }
+
   var choices = List<Month>()
   for days in custom.month_days - most_change..=custom.month_days + most_change {
     choices.push(Month { days })
@@ -18,10 +38,30 @@ fn month_choices(custom: Custom) -> List<Month> {
 // Adds a month to each route in every way. Later months only care about the day on which a route
 // ends, so just the best route to each day is kept.
 fn extend(routes: Map<Int, Route>, custom: Custom, current: Month) -> Map<Int, Route> {
+  claim every end, longer in result { is_extension(routes, custom, current, end, longer) }
+  claim every start, route in routes {
+    every month: Month {
+      if custom.allows(month) { covers(result, custom, current, start, route, month) }
+    }
+  }
+
   choices = month_choices(custom)
   var extended = Map<Int, Route>()
   for start, route in routes {
-    for month in choices {
+    invariant every end, longer in extended { is_extension(routes, custom, current, end, longer) }
+    invariant every from, done in routes {
+      _rest.has(from)
+        or every month in choices { covers(extended, custom, current, from, done, month) }
+    }
+
+    spec before = extended
+    for at, month in choices {
+      invariant every end, longer in extended { is_extension(routes, custom, current, end, longer) }
+      invariant every end, was in before { reaches(extended, end, was.decrees, was.detour) }
+      invariant every tried in choices[..at] {
+        covers(extended, custom, current, start, route, tried)
+      }
+
       end = start + span(month)
       if end > custom.horizon() { continue }
       decrees = route.decrees + decrees_between(Month { days: custom.month_days }, month)
@@ -37,23 +77,101 @@ fn extend(routes: Map<Int, Route>, custom: Custom, current: Month) -> Map<Int, R
   extended
 }
 
-// Of the finished calendars with the fewest decrees, this is the one that's most like `current`.
-pub fn best_calendar(world: World, current: Calendar) -> Calendar? {
-  (sky, occasions) = (world.sky(), world.occasions())
+// Drops the routes after which the month would start on the wrong day for one of its festivals.
+fn drop_misses(edit routes: Map<Int, Route>, sky: Sky, occasions: [Occasion], index: Int) {
+  claim every start, route in routes {
+    (old routes).get(start) == route and is_good_start(sky, occasions, index, start)
+  }
+
+  claim every start, route in old routes {
+    if is_good_start(sky, occasions, index, start) { routes.get(start) == route }
+  }
+
+  due = occasions.filter(occasion => occasion.date.month == index)
+  routes.retain((start, _) => due.all(it => sky.suits(it.needs, start + it.date.day - 1)))
+}
+
+// The best route through all the months to each day on which one can end.
+fn finished_routes(sky: Sky, occasions: [Occasion], current: Calendar) -> Map<Int, Route> {
+  claim are_sound(result, sky, occasions, current, current.months.size)
+  claim are_unbeaten(result, sky, occasions, current, current.months.size)
+
   var routes = Map<Int, Route>()
   routes[0] = Route {}
   for index, month in current.months {
-    due = occasions.filter(occasion => occasion.date.month == index)
-    routes.retain((start, _) => due.all(it => sky.suits(it.needs, start + it.date.day - 1)))
+    invariant are_sound(routes, sky, occasions, current, index)
+    invariant are_unbeaten(routes, sky, occasions, current, index)
+
+    spec all = routes
+    drop_misses(edit routes, sky, occasions, index)
+    spec left = routes
     routes = extend(routes, current.custom, month)
+    prove every end, longer in routes {
+      longer.months.size == index + 1 and is_sound(end, longer, sky, occasions, current)
+    } by {
+      an_extension_is_sound(left, sky, occasions, current, index, end, longer)
+    }
+
+    prove every rival: Calendar {
+      if rival.custom == current.custom and has_good_starts(sky, occasions, rival.months) {
+        matches(routes, current, rival, index + 1)
+      }
+    } by {
+      prove matches(all, current, rival, index)
+      prove matches(left, current, rival, index)
+      a_rival_is_matched_again(left, routes, current, rival, index)
+    }
   }
 
-  finished = routes.values()
+  routes
+}
+
+// Of the finished calendars with the fewest decrees, this is the one that's most like `current`.
+pub fn best_calendar(world: World, current: Calendar) -> Calendar? {
+  require world.has_firm_dates() and current.custom == world.custom()
+  claim if result is some(best) { solves(world, best) }
+  claim every rival: Calendar {
+    if solves(world, rival) {
+      result is some(best)
+        and best.decree_count() <= rival.decree_count()
+        and if best.decree_count() == rival.decree_count() {
+          decrees_apart(current.months, best.months) <= decrees_apart(current.months, rival.months)
+        }
+    }
+  }
+
+  (sky, occasions) = (world.sky(), world.occasions())
+  prove every it in occasions {
+    0 <= it.date.month < current.months.size
+      and not it.date.is_leap
+      and 1 <= it.date.day <= current.custom.month_days - most_change
+  }
+
+  prove every rival: Calendar {
+    if rival.custom == current.custom {
+      finishes(world, rival) == has_good_starts(sky, occasions, rival.months)
+    }
+  } by {
+    good_starts_finish(sky, occasions, rival)
+  }
+
+  finished = finished_routes(sky, occasions, current).values()
   best = try finished.min_by(route => (route.decrees, route.detour))
   Calendar.with_months(current.custom, best.months)
 }
 
 pub fn fewest_decrees(world: World) -> Int? {
+  // It can be done in this many, and no keeper could do it in fewer.
+  claim if result is some(fewest) {
+    any calendar: Calendar {
+      solves(world, calendar) and calendar.decree_count() == fewest
+    }
+  }
+
+  claim every calendar: Calendar {
+    if solves(world, calendar) { result is some(fewest) and fewest <= calendar.decree_count() }
+  }
+
   best_calendar(world, Calendar(world.custom())).map(best => best.decree_count())
 }
 

@@ -38,6 +38,13 @@ test "a festival that no decree can reach has no answer" {
   expect fewest_decrees(World { ..tiny_world, festivals: [stuck] }) is none
 }
 
+test "a date is firm only if the year has its month, and the shortest month its day" {
+  (month, day, is_firm) =
+    each((0, 1, true), (1, 8, true), (1, 9, false), (1, 0, false), (2, 1, false), (-1, 1, false))
+  fair = Festival { feast: :wool, month, day, needs: [:market] }
+  expect World { ..tiny_world, festivals: [fair] }.has_firm_dates() == is_firm
+}
+
 test "advice builds on what the keeper has already done" {
   begun = decreed(
     tiny_world,

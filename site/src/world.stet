@@ -1,5 +1,5 @@
 // A world is one puzzle: a sky, a custom of months that doesn't fit it, and the festivals to keep.
-import ./calendar { Custom, Date, UsualLength }
+import ./calendar { Custom, Date, UsualLength, most_change }
 import ./sky { Need, Period, Sky }
 
 pub table Feast | title: Str {
@@ -59,6 +59,11 @@ pub fn World.custom(self) -> Custom {
     leap_days: @leap_days,
     spare_days: u16(@sky().charted_days - month_count * @month_days),
   }
+}
+
+// Whether each festival's date is in every calendar, even one whose months are as short as can be.
+pub fn World.has_firm_dates(self) -> Bool {
+  @festivals.all(it => 0 <= it.month < @months_a_year and 1 <= it.day <= @month_days - most_change)
 }
 
 // Whether the occasion is this festival, on its date in one of the years in which it's held.

@@ -1,0 +1,198 @@
+// Why the astronomer's search finds the best calendar. After each month, two things are true of the
+// routes: each is a real beginning, and no finished calendar begins better than they do.
+part of astronomer
+
+spec fn cost(custom: Custom, months: [Month]) -> Int {
+  months.sum(month => decrees_between(Month { days: custom.month_days }, month))
+}
+
+// There's a route to `end` that's at least as good as these counts.
+spec fn reaches(routes: Map<Int, Route>, end: Int, decrees: Int, detour: Int) -> Bool {
+  Int.min_value() <= end <= Int.max_value()
+    and routes.get(end) is some(best)
+    and (best.decrees < decrees or (best.decrees == decrees and best.detour <= detour))
+}
+
+// Adding this month to the route would pass the horizon, or do no better than one of `extended`.
+spec fn covers(
+  extended: Map<Int, Route>,
+  custom: Custom,
+  current: Month,
+  start: Int,
+  route: Route,
+  month: Month,
+) -> Bool {
+  start + span(month) > custom.horizon()
+    or reaches(
+      extended,
+      start + span(month),
+      route.decrees + decrees_between(Month { days: custom.month_days }, month),
+      route.detour + decrees_between(current, month),
+    )
+}
+
+// `longer` is one of the routes, with one more month.
+spec fn is_extension(
+  routes: Map<Int, Route>,
+  custom: Custom,
+  current: Month,
+  end: Int,
+  longer: Route,
+) -> Bool {
+  longer.months.last() is some(month)
+    and custom.allows(month)
+    and end <= custom.horizon()
+    and any start, route in routes {
+      end == start + span(month)
+        and longer.months == route.months + [month]
+        and longer.decrees
+          == route.decrees + decrees_between(Month { days: custom.month_days }, month)
+        and longer.detour == route.detour + decrees_between(current, month)
+    }
+}
+
+// If the month at `index` starts on this day, all its festivals are kept.
+spec fn is_good_start(sky: Sky, occasions: [Occasion], index: Int, start: Int) -> Bool {
+  every it in occasions {
+    day = start + it.date.day - 1
+    if it.date.month == index { 0 <= day < sky.charted_days and sky.suits(it.needs, day) }
+  }
+}
+
+spec fn has_good_starts(sky: Sky, occasions: [Occasion], months: [Month]) -> Bool {
+  every index in 0..months.size {
+    is_good_start(sky, occasions, index, months[..index].sum(span))
+  }
+}
+
+// The route's months are allowed, keep their festivals, and add up to what it says.
+spec fn is_sound(
+  end: Int,
+  route: Route,
+  sky: Sky,
+  occasions: [Occasion],
+  current: Calendar,
+) -> Bool {
+  end == route.months.sum(span)
+    and end <= current.custom.horizon()
+    and (every month in route.months { current.custom.allows(month) })
+    and has_good_starts(sky, occasions, route.months)
+    and route.decrees == cost(current.custom, route.months)
+    and route.detour == decrees_apart(current.months, route.months)
+}
+
+spec fn are_sound(
+  routes: Map<Int, Route>,
+  sky: Sky,
+  occasions: [Occasion],
+  current: Calendar,
+  count: Int,
+) -> Bool {
+  every end, route in routes {
+    route.months.size == count and is_sound(end, route, sky, occasions, current)
+  }
+}
+
+// One of the routes does as well as the first `count` months of the rival.
+spec fn matches(routes: Map<Int, Route>, current: Calendar, rival: Calendar, count: Int) -> Bool {
+  0 <= count <= rival.months.size
+    and reaches(
+      routes,
+      rival.months[..count].sum(span),
+      cost(current.custom, rival.months[..count]),
+      decrees_apart(current.months, rival.months[..count]),
+    )
+}
+
+spec fn are_unbeaten(
+  routes: Map<Int, Route>,
+  sky: Sky,
+  occasions: [Occasion],
+  current: Calendar,
+  count: Int,
+) -> Bool {
+  every rival: Calendar {
+    if rival.custom == current.custom and has_good_starts(sky, occasions, rival.months) {
+      matches(routes, current, rival, count)
+    }
+  }
+}
+
+proof fn a_good_start_is_added(sky: Sky, occasions: [Occasion], months: [Month], month: Month) {
+  require has_good_starts(sky, occasions, months)
+  require is_good_start(sky, occasions, months.size, months.sum(span))
+  claim has_good_starts(sky, occasions, months + [month])
+
+  prove every index in 0..=months.size { (months + [month])[..index] == months[..index] }
+}
+
+proof fn an_extension_is_sound(
+  routes: Map<Int, Route>,
+  sky: Sky,
+  occasions: [Occasion],
+  current: Calendar,
+  index: Int,
+  end: Int,
+  longer: Route,
+) {
+  require 0 <= index < current.months.size
+  require are_sound(routes, sky, occasions, current, index)
+  require every start, _ in routes { is_good_start(sky, occasions, index, start) }
+  require is_extension(routes, current.custom, current.months[index], end, longer)
+  claim longer.months.size == index + 1 and is_sound(end, longer, sky, occasions, current)
+
+  prove longer.months.size == index + 1
+  prove longer.months == longer.months[..index] + [longer.months[index]]
+
+  a_good_start_is_added(sky, occasions, longer.months[..index], longer.months[index])
+}
+
+// The rival's next month could just as well follow the route that has matched it so far.
+proof fn a_rival_is_matched_again(
+  routes: Map<Int, Route>,
+  extended: Map<Int, Route>,
+  current: Calendar,
+  rival: Calendar,
+  index: Int,
+) {
+  require rival.custom == current.custom and 0 <= index < current.months.size
+  require matches(routes, current, rival, index)
+  require every start, route in routes {
+    every month: Month {
+      if current.custom.allows(month) {
+        covers(extended, current.custom, current.months[index], start, route, month)
+      }
+    }
+  }
+
+  claim matches(extended, current, rival, index + 1)
+
+  spec start = rival.months[..index].sum(span)
+  spec month = rival.months[index]
+  prove rival.months[..index + 1] == rival.months[..index] + [month]
+  prove rival.months[..index + 1][..index] == rival.months[..index]
+  prove start + span(month) <= current.custom.horizon()
+  prove covers(extended, current.custom, current.months[index], start, routes[start], month)
+}
+
+// The search finds a festival's day by adding to its month's start, and the judge by its date.
+proof fn good_starts_finish(sky: Sky, occasions: [Occasion], calendar: Calendar) {
+  require every it in occasions {
+    0 <= it.date.month < calendar.months.size
+      and not it.date.is_leap
+      and 1 <= it.date.day <= calendar.custom.month_days - most_change
+  }
+
+  claim has_good_starts(sky, occasions, calendar.months)
+    == every it in occasions { keeps(sky, calendar, it) }
+
+  prove every it in occasions {
+    calendar.day_of(it.date) == calendar.months[..it.date.month].sum(span) + it.date.day - 1
+  }
+
+  prove if has_good_starts(sky, occasions, calendar.months) {
+    every it in occasions {
+      is_good_start(sky, occasions, it.date.month, calendar.months[..it.date.month].sum(span))
+    }
+  }
+}
