@@ -23,6 +23,13 @@ spec fn solves(world: World, calendar: Calendar) -> Bool {
   calendar.custom == world.custom() and finishes(world, calendar)
 }
 
+// No keeper could finish the world in fewer decrees than this calendar does.
+spec fn is_best(world: World, calendar: Calendar) -> Bool {
+  solves(world, calendar) and every rival: Calendar {
+    if solves(world, rival) { calendar.decree_count() <= rival.decree_count() }
+  }
+}
+
 fn month_choices(custom: Custom) -> List<Month> {
   claim every month: Month { result.has(month) == custom.allows(month) }
 
@@ -176,6 +183,8 @@ pub fn fewest_decrees(world: World) -> Int? {
 }
 
 fn acts_toward(from: Month, to: Month) -> List<Act> {
+  claim every act: Act { result.has(act) == leads_toward(act, from, to) }
+
   var acts = List<Act>()
   if from.has_leap() and not to.has_leap() { acts.push(:strike_leap) }
   if to.has_leap() and not from.has_leap() { acts.push(:insert_leap) }
@@ -188,14 +197,50 @@ fn acts_toward(from: Month, to: Month) -> List<Act> {
 pub fn advice(world: World, calendar: Calendar) -> Decree? {
   claim if result is some(decree) { calendar.refusal(decree) is none }
 
-  best = try best_calendar(world, calendar)
-  for index, month in calendar.months {
-    for act in acts_toward(month, best.months[index]) {
-      decree = Decree { act, month: index }
-      if calendar.refusal(decree) is none { return decree }
+  // In a world that can be finished, there's a hint for every calendar but a best one.
+  claim every rival: Calendar {
+    if solves(world, rival) { (result is none) == is_best(world, calendar) }
+  }
+
+  // A hint leaves the keeper nearer to a best calendar than they were to any, so hints get there.
+  claim if result is some(decree) {
+    any goal: Calendar {
+      is_best(world, goal) and every other: Calendar {
+        if is_best(world, other) {
+          decrees_apart(calendar.after(decree).months, goal.months)
+            < decrees_apart(calendar.months, other.months)
+        }
+      }
     }
   }
 
+  best = try best_calendar(world, calendar)
+  prove is_best(world, best)
+  prove every other: Calendar {
+    if is_best(world, other) {
+      decrees_apart(calendar.months, best.months) <= decrees_apart(calendar.months, other.months)
+    }
+  }
+
+  for index, month in calendar.months {
+    invariant is_blocked(calendar, best, index)
+
+    acts = acts_toward(month, best.months[index])
+    for at, act in acts {
+      invariant every tried in acts[..at] {
+        calendar.refusal(Decree { act: tried, month: index }) is not none
+      }
+
+      decree = Decree { act, month: index }
+      if calendar.refusal(decree) is none {
+        proof a_step_is_nearer(calendar, decree, best, best.months.size)
+        proof none_apart_from_itself(calendar.months, calendar.months.size)
+        return decree
+      }
+    }
+  }
+
+  proof only_the_goal_is_blocked(calendar, best)
   none
 }
 

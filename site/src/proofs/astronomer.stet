@@ -196,3 +196,79 @@ proof fn good_starts_finish(sky: Sky, occasions: [Occasion], calendar: Calendar)
     }
   }
 }
+
+spec fn leads_toward(act: Act, from: Month, to: Month) -> Bool {
+  match act {
+    :lengthen => to.days > from.days
+    :shorten => to.days < from.days
+    :insert_leap => from.leap_days == 0 and to.leap_days > 0
+    :strike_leap => from.leap_days > 0 and to.leap_days == 0
+  }
+}
+
+// In the first `count` months, every decree that leads toward the goal would be refused.
+spec fn is_blocked(calendar: Calendar, goal: Calendar, count: Int) -> Bool {
+  count <= min(calendar.months.size, goal.months.size) and every month in 0..count {
+    every act: Act {
+      if leads_toward(act, calendar.months[month], goal.months[month]) {
+        calendar.refusal(Decree { act, month }) is not none
+      }
+    }
+  }
+}
+
+proof fn none_apart_from_itself(months: [Month], count: Int) {
+  require 0 <= count <= months.size
+  claim decrees_apart(months, months[..count]) == 0
+
+  if count > 0 { none_apart_from_itself(months, count - 1) }
+}
+
+proof fn a_step_is_nearer(calendar: Calendar, decree: Decree, goal: Calendar, count: Int) {
+  require goal.custom == calendar.custom and 0 <= count <= goal.months.size
+  require calendar.refusal(decree) is none
+  require leads_toward(decree.act, calendar.months[decree.month], goal.months[decree.month])
+  claim decrees_apart(calendar.after(decree).months, goal.months[..count])
+    == decrees_apart(calendar.months, goal.months[..count])
+      - (if decree.month < count { 1 } else { 0 })
+
+  if count > 0 {
+    a_step_is_nearer(calendar, decree, goal, count - 1)
+    prove goal.months[..count][..count - 1] == goal.months[..count - 1]
+  }
+}
+
+// Days can always be taken away. Once there are only days to add, the goal shows that there's room.
+proof fn only_the_goal_is_blocked(calendar: Calendar, goal: Calendar) {
+  require goal.custom == calendar.custom and is_blocked(calendar, goal, calendar.months.size)
+  claim calendar == goal
+
+  spec from = calendar.months
+  spec to = goal.months
+  prove every at in 0..from.size {
+    not leads_toward(:shorten, from[at], to[at])
+      and not leads_toward(:strike_leap, from[at], to[at])
+  }
+
+  prove every at in 0..from.size {
+    from[at].days <= to[at].days and from[at].leap_days <= to[at].leap_days
+  }
+
+  room_to_grow(from, to, from.size)
+  prove every at in 0..from.size {
+    not leads_toward(:lengthen, from[at], to[at])
+      and not leads_toward(:insert_leap, from[at], to[at])
+  }
+
+  prove every at in 0..from.size { from[at] == to[at] }
+}
+
+proof fn room_to_grow(from: [Month], to: [Month], count: Int) {
+  require 0 <= count <= from.size and from.size == to.size
+  require every at in 0..count { span(from[at]) <= span(to[at]) }
+
+  spec room = to[..count].sum(span) - from[..count].sum(span)
+  claim room >= 0 and every at in 0..count { span(to[at]) - span(from[at]) <= room }
+
+  if count > 0 { room_to_grow(from, to, count - 1) }
+}
