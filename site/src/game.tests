@@ -65,6 +65,15 @@ test "two tabs share a calendar, and neither can undo the other's work" {
   expect decrees(first) == "3 decrees" and decrees(second) == "1 decree"
 }
 
+test "a decree keeps the results that another tab has saved, even before it has heard of them" {
+  tab = open_tab("/")
+  tab.store(:local, "progress", `{"records":[[1,{"best":3}],[2,{"best":5}]]}`, is_heard: false)
+  tab.click("Lengthen")
+  tab.click("Worlds")
+  expect tab.count(css("[data-world='1'] .earned")) == 2
+  expect tab.count(css("[data-world='2'] .earned")) == 3
+}
+
 test "a damaged save gives a fresh calendar" {
   tab = open_tab("/")
   tab.store(
