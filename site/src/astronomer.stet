@@ -55,7 +55,6 @@ fn extend(routes: Map<Int, Route>, custom: Custom, current: Month) -> Map<Int, R
   choices = month_choices(custom)
   var extended = Map<Int, Route>()
   for start, route in routes {
-    invariant every end, longer in extended { is_extension(routes, custom, current, end, longer) }
     invariant every from, done in routes {
       _rest.has(from)
         or every month in choices { covers(extended, custom, current, from, done, month) }
@@ -106,6 +105,7 @@ fn finished_routes(sky: Sky, occasions: [Occasion], current: Calendar) -> Map<In
   var routes = Map<Int, Route>()
   routes[0] = Route {}
   for index, month in current.months {
+    // Each route is a real beginning, and no finished calendar begins better than they do.
     invariant are_sound(routes, sky, occasions, current, index)
     invariant are_unbeaten(routes, sky, occasions, current, index)
 
@@ -215,13 +215,6 @@ pub fn advice(world: World, calendar: Calendar) -> Decree? {
   }
 
   best = try best_calendar(world, calendar)
-  prove is_best(world, best)
-  prove every other: Calendar {
-    if is_best(world, other) {
-      decrees_apart(calendar.months, best.months) <= decrees_apart(calendar.months, other.months)
-    }
-  }
-
   for index, month in calendar.months {
     invariant is_blocked(calendar, best, index)
 

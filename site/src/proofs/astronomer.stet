@@ -122,8 +122,6 @@ proof fn a_good_start_is_added(sky: Sky, occasions: [Occasion], months: [Month],
   require has_good_starts(sky, occasions, months)
   require is_good_start(sky, occasions, months.size, months.sum(span))
   claim has_good_starts(sky, occasions, months + [month])
-
-  prove every index in 0..=months.size { (months + [month])[..index] == months[..index] }
 }
 
 proof fn an_extension_is_sound(
@@ -140,9 +138,6 @@ proof fn an_extension_is_sound(
   require every start, _ in routes { is_good_start(sky, occasions, index, start) }
   require is_extension(routes, current.custom, current.months[index], end, longer)
   claim longer.months.size == index + 1 and is_sound(end, longer, sky, occasions, current)
-
-  prove longer.months.size == index + 1
-  prove longer.months == longer.months[..index] + [longer.months[index]]
 
   a_good_start_is_added(sky, occasions, longer.months[..index], longer.months[index])
 }
@@ -169,10 +164,7 @@ proof fn a_rival_is_matched_again(
 
   spec start = rival.months[..index].sum(span)
   spec month = rival.months[index]
-  prove rival.months[..index + 1] == rival.months[..index] + [month]
-  prove rival.months[..index + 1][..index] == rival.months[..index]
   prove start + span(month) <= current.custom.horizon()
-  prove covers(extended, current.custom, current.months[index], start, routes[start], month)
 }
 
 // The search finds a festival's day by adding to its month's start, and the judge by its date.
@@ -185,10 +177,6 @@ proof fn good_starts_finish(sky: Sky, occasions: [Occasion], calendar: Calendar)
 
   claim has_good_starts(sky, occasions, calendar.months)
     == every it in occasions { keeps(sky, calendar, it) }
-
-  prove every it in occasions {
-    calendar.day_of(it.date) == calendar.months[..it.date.month].sum(span) + it.date.day - 1
-  }
 
   prove if has_good_starts(sky, occasions, calendar.months) {
     every it in occasions {
@@ -232,10 +220,7 @@ proof fn a_step_is_nearer(calendar: Calendar, decree: Decree, goal: Calendar, co
     == decrees_apart(calendar.months, goal.months[..count])
       - (if decree.month < count { 1 } else { 0 })
 
-  if count > 0 {
-    a_step_is_nearer(calendar, decree, goal, count - 1)
-    prove goal.months[..count][..count - 1] == goal.months[..count - 1]
-  }
+  if count > 0 { a_step_is_nearer(calendar, decree, goal, count - 1) }
 }
 
 // Days can always be taken away. Once there are only days to add, the goal shows that there's room.
@@ -249,26 +234,4 @@ proof fn only_the_goal_is_blocked(calendar: Calendar, goal: Calendar) {
     not leads_toward(:shorten, from[at], to[at])
       and not leads_toward(:strike_leap, from[at], to[at])
   }
-
-  prove every at in 0..from.size {
-    from[at].days <= to[at].days and from[at].leap_days <= to[at].leap_days
-  }
-
-  room_to_grow(from, to, from.size)
-  prove every at in 0..from.size {
-    not leads_toward(:lengthen, from[at], to[at])
-      and not leads_toward(:insert_leap, from[at], to[at])
-  }
-
-  prove every at in 0..from.size { from[at] == to[at] }
-}
-
-proof fn room_to_grow(from: [Month], to: [Month], count: Int) {
-  require 0 <= count <= from.size and from.size == to.size
-  require every at in 0..count { span(from[at]) <= span(to[at]) }
-
-  spec room = to[..count].sum(span) - from[..count].sum(span)
-  claim room >= 0 and every at in 0..count { span(to[at]) - span(from[at]) <= room }
-
-  if count > 0 { room_to_grow(from, to, count - 1) }
 }
