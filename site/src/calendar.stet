@@ -73,6 +73,9 @@ pub fn decrees_between(from: Month, to: Month) -> Int {
 
 // Only the decrees that still stand are counted, so one that's reversed costs nothing.
 pub fn Calendar.decree_count(self) -> Int {
+  claim result
+    == @months.sum(month => (month.days - @custom.month_days).abs() + min(month.leap_days, 1))
+
   @months.sum(month => decrees_between(Month { days: @custom.month_days }, month))
 }
 
