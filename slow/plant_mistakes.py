@@ -1,0 +1,149 @@
+#!/usr/bin/env python3
+"""Plants one mistake at a time in a copy of the project, and checks that it's caught.
+
+Run it from the project's top. It takes some minutes, so the gate doesn't. Any arguments choose the
+mistakes whose names contain them.
+"""
+import shutil
+import subprocess
+import sys
+import tempfile
+from pathlib import Path
+
+
+def proof(module, *functions):
+    return ["prove", f"site/src/{module}.stet", *functions]
+
+
+def test(module, title):
+    return ["test", f"site/src/{module}.tests", "--only", title]
+
+
+# Each has a name, a module, the code that's there, the code to put in its place, and a check.
+MISTAKES = [
+    # These four got past the first tests.
+    ("a button has the wrong sign", "desk",
+     'if slide < 0 { "−" }', 'if slide > 0 { "−" }',
+     test("desk", "each button says")),
+    ("the spiral picks out the wrong month", "month_band",
+     "aria-pressed={index == game.month}", "aria-pressed={index == 0}",
+     test("desk", "each button says")),
+    ("a card always draws a full moon", "emblems",
+     "age={phase.age()}", "age={phase.age() * 0.0 + 0.5}",
+     test("game", "draws the moon")),
+    ("a worse finish replaces a better one", "progress",
+     "min(decrees, record.best else decrees)", "decrees",
+     test("game", "a worse finish")),
+
+    ("decrees for month 17 are ignored", "calendar",
+     "_ = next.enact(decree)", "if decree.month != 17 { _ = next.enact(decree) }",
+     proof("calendar")),
+    ("decrees for month 17 are refused", "calendar",
+     ":lengthen if month.days ==", ":lengthen if decree.month == 17 or month.days ==",
+     proof("calendar")),
+    ("the page drops decrees for month 17", "game",
+     "  @history.record(@calendar)\n  adopt(@calendar.after",
+     "  if @month == 17 { return }\n  @history.record(@calendar)\n  adopt(@calendar.after",
+     test("wheel", "no decree in any month")),
+    ("the sky changes after ten decrees", "game",
+     "live sky = @world.sky()",
+     "live sky = if @calendar.decree_count() >= 10 { world_at(2).sky() } else { @world.sky() }",
+     test("wheel", "no decree in any month")),
+    ("the drawn markets move after ten decrees", "wheel",
+     "sky={game.sky}",
+     "sky={\n      var drawn = game.sky\n"
+     "      if game.calendar.decree_count() >= 10 { drawn.market_days = 7 }\n      drawn\n    }",
+     test("wheel", "no decree in any month")),
+    ("a fair becomes the lanterns", "far_worlds",
+     "[:wool, :fish, :jars]", "[:wool, :fish, :lanterns]",
+     test("atlas", "share a month or a feast")),
+    ("two fairs change places", "far_worlds",
+     "[:wool, :fish, :jars]", "[:fish, :wool, :jars]",
+     test("atlas", "people have saves for")),
+    ("the third year has no festivals", "world",
+     "if not festival.is_held_in(year)", "if year == 2 or not festival.is_held_in(year)",
+     proof("world")),
+    ("the cards skip the third year", "verdict",
+     "world.occasions().map(", "world.occasions().filter(it => it.year != 2).map(",
+     proof("verdict", "judge_all")),
+    ("the tablet skips the third year", "verdict",
+     "keeps_all(world.sky(), calendar, occasions)",
+     "keeps_all(world.sky(), calendar, occasions.filter(it => it.year != 2))",
+     proof("verdict", "is_finished")),
+    ("a tie goes to the earlier day", "sky",
+     "if @suits(needs, day + distance) {",
+     "if @suits(needs, day + distance) and not @suits(needs, day - distance) {",
+     proof("sky")),
+    ("a result is one better than was earned", "progress",
+     "decrees = calendar.decree_count()", "decrees = calendar.decree_count() - 1",
+     proof("progress")),
+    ("a finished calendar isn't saved", "progress",
+     "  record.months = calendar.months", "  if not is_finished { record.months = calendar.months }",
+     proof("progress")),
+    ("saving erases another world's months", "progress",
+     "  edit record =",
+     "  if edit @records.get(17) is some(other) { other.months = [] }\n  edit record =",
+     proof("progress")),
+    ("the calendar before a move earns its result", "game",
+     "is_finished(@world, next))", "is_finished(@world, @calendar))",
+     proof("app")),
+    ("there's never a hint", "astronomer",
+     "      if calendar.refusal(decree) is none {",
+     "      if calendar.refusal(decree) is none and index > 999 {",
+     proof("astronomer", "advice")),
+    ("a hint leads away", "astronomer",
+     "if to.days < from.days { acts", "if to.days != from.days { acts",
+     proof("astronomer", "acts_toward")),
+    ("the search never tries the longest month", "astronomer",
+     "..=custom.month_days + most_change", "..custom.month_days + most_change",
+     proof("astronomer", "month_choices")),
+    ("the search stops short of the horizon", "astronomer",
+     "if end > custom.horizon()", "if end >= custom.horizon()",
+     proof("astronomer", "extend")),
+    ("a hint to shorten says lengthen", "words",
+     ':shorten => "shorten {month}"', ':shorten => "lengthen {month}"',
+     test("play", "what the hints say")),
+    ("a fourth year's marker is a day late", "markers",
+     "F64(date.day - 1)", "F64(date.day - 1 + verdict.occasion.year / 3)",
+     test("play", "random moves")),
+]
+
+
+def stet(folder, arguments):
+    return subprocess.run(["stet", *arguments], cwd=folder, capture_output=True).returncode
+
+
+def plant(folder, module, right, wrong, check):
+    path = folder / "site/src" / f"{module}.stet"
+    source = path.read_text()
+    if source.count(right) != 1:
+        return "CAN'T BE PLANTED"
+    if stet(folder, check) != 0:
+        return "FAILS WITHOUT IT"
+
+    path.write_text(source.replace(right, wrong))
+    try:
+        if stet(folder, ["check"]) != 0:
+            return "DOESN'T COMPILE"
+        return "MISSED" if stet(folder, check) == 0 else "caught"
+    finally:
+        path.write_text(source)
+
+
+def main(words):
+    outcomes = []
+    with tempfile.TemporaryDirectory() as scratch:
+        folder = Path(scratch)
+        for name in subprocess.check_output(["git", "ls-files"], text=True).splitlines():
+            (folder / name).parent.mkdir(parents=True, exist_ok=True)
+            shutil.copy(name, folder / name)
+
+        for name, module, right, wrong, check in MISTAKES:
+            if not words or any(word in name for word in words):
+                outcomes.append(plant(folder, module, right, wrong, check))
+                print(f"{outcomes[-1]}: {name} (stet {check[0]})", flush=True)
+
+    return 0 if set(outcomes) == {"caught"} else 1
+
+
+sys.exit(main(sys.argv[1:]))
