@@ -9,27 +9,31 @@ There are sixty worlds: six that teach the game, and the rest made from their nu
     stet run --watch                  # serves the page, and prints its address
     stet prove --thorough
     stet test --thorough --scripts    # a few tests need Chromium
+    slow/plant_mistakes.py            # checks that those catch planted mistakes, in some minutes
 
 It's written in Stet, whose pages are experimental. It has been tried only in Chromium.
 
 ## The rules that it keeps
 
-**Proved,** for every calendar and decree, of calls that don't panic:
+**Proved,** for every world, calendar and decree, of calls that don't panic:
 
 - **Days are whole, and numbered without gaps.** Every day from a calendar's first to its last has a date of its own, every date has a day, and the dates run in order.
-- **A decree never changes an earlier date.** It works at the end of its month. Every day before that keeps its date, apart from the one that a shortened month gives up. All the later months slide by the same amount, and a decree that's refused changes nothing.
-- **A festival is kept exactly when all its needs hold on its day.** Otherwise its distance is to the nearest charted day on which they all do. A list of festivals is passed exactly when each is kept. Which days have which moon, season and market is only tested, and so is listing a world's festivals year by year.
-- A hint is never a decree that would be refused.
-- Recording a calendar never loses a best result or makes it worse.
+- **A decree never changes an earlier date.** It works at the end of its month, ahead of any leap month that follows it. Every day before that keeps its date, apart from the one that a shortened month gives up. Every later date slides by the same amount, apart from those of a leap month that's struck.
+- **A decree does just what it says,** and is refused exactly when it would break a limit that's listed below, or has no month or leap month to work on. One that's refused changes nothing. Any other adds one to the count of decrees, or takes one back.
+- **A festival is kept exactly when all its needs hold on its day.** Otherwise its distance is to the nearest charted day on which they all do, and likewise for each need taken alone. Every festival is judged in every year in which it's held, under its world's sky whatever the calendar, and the world is finished exactly when all are kept. Which days meet a need is only tested, against a model, and so is that no year is listed twice.
+- **No keeper can beat the astronomer.** The search finds the fewest decrees that finish a world, if any do. The page reads that number from a list in atlas.stet, so "No keeper could have done it in fewer decrees" also rests on a test, which compares all sixty with the search.
+- **Hints lead to a best calendar.** In a world that can be finished, there's a hint unless the calendar already finishes it in the fewest decrees. A hint is never refused, and always leaves the keeper nearer to such a calendar.
+- **Recording a calendar keeps it exactly,** and touches no other world's record. The best result becomes the calendar's own count of decrees if it finishes that world and beats any earlier result, and otherwise stays as it was. That the page says truly whether it's finished is proved for every handler, on Stet's experimental model of pages. The trip through the browser's storage is only tested, and a result that's been edited there by hand is believed.
 
-**No decree moves the moon or the seasons.** That's kept by construction, and not by a claim: the sky is worked out from the world's number and the day's, and never sees the calendar. A page test checks that the full moons stay where they're drawn.
+**Checked at run time:** the search and the hints refuse a world in which a decree could remove a festival's date.
 
 **Only tested:**
 
-- Each of the sixty worlds can be finished in the number of decrees that it states, and hints get there. That no smaller number will do rests on a search, which is compared with trying every calendar on 48 small worlds.
-- No decree can remove a festival's date, in any of the sixty.
-- The distance that's shown for each need taken alone, and the counts of decrees and seals.
-- All that's drawn, and undo, saving, two tabs at once and fitting a phone.
+- **No decree moves the moon or the seasons that are drawn.** The sky is worked out from the world's number and the day's, and never sees the calendar. Every page test checks after each step that the page's sky is its world's. One makes two decrees in every month of three worlds, and checks that each day's moon, season and market stay as they were drawn.
+- All sixty worlds can be finished. In each, no decree can remove a festival's date, and no two festivals share a month or a feast.
+- All sixty are still the ones that people have saves for, which are in site/src/golden/worlds.txt. Don't change that file to suit the code.
+- That the buttons and keys make the decrees that they name, and that the page shows the months, verdicts and hints that the rules give. Long games are played beside a plain model, in play.tests.
+- The seals, all else that's drawn, and undo, two tabs at once and fitting a phone.
 
 ## Where the brief was silent
 
@@ -46,6 +50,7 @@ It's all in site/src, where a view's styles and tests are beside it.
 | | |
 |-|-|
 | Rules, with no vars or views | calendar, sky, world, verdict, astronomer, progress |
+| Why the search and the hints are right | proofs/astronomer |
 | The worlds | atlas, far_worlds |
 | State | game, keys |
 | The spiral | wheel, sky_chart, month_band, markers, hub, with geometry in spiral and stretch |
