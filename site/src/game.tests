@@ -65,6 +65,15 @@ test "two tabs share a calendar, and neither can undo the other's work" {
   expect decrees(first) == "3 decrees" and decrees(second) == "1 decree"
 }
 
+test "starting over can still be undone after another tab has gone to another world" {
+  (first, second) = (open_tab("/"), open_tab("/"))
+  for button in ["Lengthen", "Later month", "Shorten", "Start over"] { first.click(button) }
+  travel(second, 2)
+  expect first.is_enabled("Undo")
+  first.click("Undo")
+  expect first.is_visible("Receive your tablet")
+}
+
 test "a decree keeps the results that another tab has saved, even before it has heard of them" {
   tab = open_tab("/")
   tab.store(:local, "progress", `{"records":[[1,{"best":3}],[2,{"best":5}]]}`, is_heard: false)
