@@ -1,16 +1,11 @@
 import json
 import test_tabs { BrowserTab, css, open_tab }
 import ./atlas { fewest_at, world_at, world_count }
-import ./helpers { open_world }
+import ./helpers { open_world, travel }
 import ./moon { lit_part }
 import ./progress { Progress }
 
 with test_tabs
-
-fn travel(tab: BrowserTab, number: Int) {
-  tab.click("Worlds")
-  tab.click(css("[data-world='{number}']"))
-}
 
 fn decrees(tab: BrowserTab) -> Text { tab.texts(css(".tally strong"))[1] }
 

@@ -1,4 +1,4 @@
-import test_tabs { BrowserTab, open_blank_tab }
+import test_tabs { BrowserTab, css, open_blank_tab }
 import ./calendar { Act, Calendar, Decree }
 import ./world { Festival, World }
 
@@ -34,4 +34,9 @@ pub fn open_world(number: Int) -> BrowserTab {
   tab.store(:local, "progress", `{"last_world":` + "{number}}")
   tab.visit("/")
   tab
+}
+
+pub fn travel(tab: BrowserTab, number: Int) {
+  tab.click("Worlds")
+  tab.click(css("[data-world='{number}']"))
 }

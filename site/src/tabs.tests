@@ -1,0 +1,70 @@
+// Plays the first world in one tab while other tabs save, beside a model of what the first tab
+// should then show and be able to take back.
+import random
+import test_tabs { BrowserTab, css, open_tab }
+import ./helpers { travel }
+
+with test_tabs
+
+type Move = lengthen | shorten | start_over | undo | redo
+
+// Only the first month is played, so a calendar is just that month's length.
+data Model { days: Int = 10, past: List<Int> = [], undone: List<Int> = [] }
+
+fn Model.move_to(edit self, days: Int) {
+  if days == @days or not 8 <= days <= 12 { return }
+  @past.push(replace(edit @days, days))
+  @undone.clear()
+}
+
+fn Model.make(edit self, move: Move) {
+  match move {
+    :lengthen => @move_to(@days + 1)
+    :shorten => @move_to(@days - 1)
+    :start_over => @move_to(10)
+    :undo => if @past.pop() is some(earlier) { @undone.push(replace(edit @days, earlier)) }
+    :redo => if @undone.pop() is some(later) { @past.push(replace(edit @days, later)) }
+  }
+}
+
+table button_for(move: Move) -> Str {
+  :lengthen   => "Lengthen"
+  :shorten    => "Shorten"
+  :start_over => "Start over"
+  :undo       => "Undo"
+  :redo       => "Redo"
+}
+
+fn make(tab: BrowserTab, move: Move) {
+  if tab.is_enabled(button_for(move)) { tab.click(button_for(move)) }
+}
+
+test "a tab keeps its moves until another changes the very same calendar" {
+  set_time_limit(240s)
+  (tab, twin, away) = (open_tab("/"), open_tab("/"), open_tab("/"))
+  for each_tab in [tab, twin, away] { each_tab.set_frame_rate(2) }
+  travel(away, 2)
+  var model = Model {}, rng = random.new(each(1, 2))
+  for turn in 0..60 {
+    move = Move.all[rng.below(Move.all.size)]
+    news = tab.texts(css(".news"))
+    match rng.below(8) {
+      0 => {
+        make(twin, if model.days < 12 { :lengthen } else { :shorten })
+        model = Model { days: if model.days < 12 { model.days + 1 } else { 11 } }
+      }
+      1 | 2 => {
+        if turn % 3 == 0 { travel(away, 2 + turn % 2) } else { away.press("e") }
+        expect tab.texts(css(".news")) == news
+      }
+      else => {
+        make(tab, move)
+        model.make(move)
+      }
+    }
+
+    expect tab.texts(css(".desk h3")) == ["Thaw I {model.days} days"]
+    expect tab.is_disabled("Undo") == model.past.is_empty()
+    expect tab.is_disabled("Redo") == model.undone.is_empty()
+  }
+}
