@@ -8,7 +8,7 @@ import ./progress as saving { Progress }
 import ./verdict { is_finished, judge_all }
 import ./words
 
-live saved = storage.slot("progress", Progress {}, on.outside_change: forget_moves())
+live saved = storage.slot("progress", Progress {}, on.outside_change: hear_other_tab())
 pub live progress = @saved.value
 
 // Each tab stays in its own world, and a new one opens in the last that was visited.
@@ -41,6 +41,9 @@ pub live seals = astronomer.seals(@calendar.decree_count(), @fewest)
 pub live can_undo = @history.can_undo()
 pub live can_redo = @history.can_redo()
 
+// The calendar that the history leads back from.
+var last_seen: Calendar = @calendar
+
 pub fn visit(destination: WorldNumber) {
   if destination == @number { return }
   @number = destination
@@ -50,9 +53,15 @@ pub fn visit(destination: WorldNumber) {
   @saved.change(it => it.last_world = destination)
 }
 
+// All the worlds are saved together, so another tab's save may have left this one as it was.
+fn hear_other_tab() {
+  if @calendar != @last_seen { forget_moves() }
+}
+
 // Otherwise Undo would bring in another world's calendar, or erase another tab's work.
 fn forget_moves() {
   @history.clear()
+  @last_seen = @calendar
   @news = ""
 }
 
@@ -107,6 +116,7 @@ pub fn start_over() {
 
 fn adopt(next: Calendar, headline: Str) {
   @news = headline + words.outcome(@verdicts, judge_all(@world, next))
+  @last_seen = next
   (here, is_done) = (@number, is_finished(@world, next))
   @saved.change(it => it.note(here, next, is_done))
 }
