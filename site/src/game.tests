@@ -78,6 +78,18 @@ test "a decree keeps the results that another tab has saved, even before it has 
   expect tab.count(css("[data-world='2'] .earned")) == 3
 }
 
+test "a decree doesn't erase a calendar that another tab has saved, even one that it hasn't heard of" {
+  tab = open_tab("/")
+  months = `{"days":11},{"days":9}` + `,{"days":10}`.repeat(6)
+  tab.store(:local, "progress", `{"records":[[1,{"months":[` + months + "]}]]}", is_heard: false)
+  tab.click("Leap month")
+  expect decrees(tab) == "2 decrees" and tab.is_visible("Receive your tablet")
+  expect tab.is_visible("Another tab has changed this calendar, so your move wasn’t made.")
+  tab.click("Leap month")
+  tab.reload()
+  expect decrees(tab) == "3 decrees"
+}
+
 test "a damaged save gives a fresh calendar" {
   tab = open_tab("/")
   tab.store(
