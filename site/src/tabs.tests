@@ -1,8 +1,11 @@
 // Plays the first world in one tab while other tabs save, beside a model of what the first tab
 // should then show and be able to take back.
+import json
 import random
 import test_tabs { BrowserTab, css, open_tab }
+import ./calendar { Month }
 import ./helpers { travel }
+import ./progress { Progress, Record }
 
 with test_tabs
 
@@ -39,6 +42,12 @@ fn make(tab: BrowserTab, move: Move) {
   if tab.is_enabled(button_for(move)) { tab.click(button_for(move)) }
 }
 
+fn check_page(tab: BrowserTab, model: Model) {
+  expect tab.texts(css(".desk h3")) == ["Thaw I {model.days} days"]
+  expect tab.is_disabled("Undo") == model.past.is_empty()
+  expect tab.is_disabled("Redo") == model.undone.is_empty()
+}
+
 test "a tab keeps its moves until another changes the very same calendar" {
   set_time_limit(240s)
   (tab, twin, away) = (open_tab("/"), open_tab("/"), open_tab("/"))
@@ -63,8 +72,33 @@ test "a tab keeps its moves until another changes the very same calendar" {
       }
     }
 
-    expect tab.texts(css(".desk h3")) == ["Thaw I {model.days} days"]
-    expect tab.is_disabled("Undo") == model.past.is_empty()
-    expect tab.is_disabled("Redo") == model.undone.is_empty()
+    check_page(tab, model)
   }
+}
+
+fn saved_progress(tab: BrowserTab) -> Progress {
+  json.decode<Progress>(tab.stored(:local, "progress") else panic("nothing is saved"))
+}
+
+test "no move replaces a calendar that its tab hasn't seen, or is stopped by another world's" {
+  set_time_limit(240s)
+  move = each(Move.lengthen, Move.shorten, Move.start_over, Move.undo, Move.redo)
+  (number, month_count) = each((1, 8), (2, 12))
+  tab = open_tab("/")
+  var model = Model {}
+  for earlier in [Move.lengthen, Move.lengthen, Move.undo] {
+    make(tab, earlier)
+    model.make(earlier)
+  }
+
+  var progress = saved_progress(tab)
+  theirs = Record { months: [Month { days: 8 }] + List.filled(month_count - 1, Month { days: 10 }) }
+  progress.records[number] = theirs
+  tab.store(:local, "progress", json.encode(progress), is_heard: false)
+  tab.click(button_for(move))
+  if number == 1 { model = Model { days: 8 } } else { model.make(move) }
+  expect saved_progress(tab).records.get(number) == theirs
+  expect saved_progress(tab).records[1].months[0].days == model.days
+  expect tab.has_text(css(".news"), "Another tab") == (number == 1)
+  check_page(tab, model)
 }
