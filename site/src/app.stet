@@ -16,7 +16,7 @@ import ./world_picker { WorldPicker }
 
 // Whichever handler saves a calendar, it earns a result exactly when it finishes the world that
 // it's saved under.
-claim before Progress.note(_, number, calendar, is_done) {
+claim before Progress.note(_, number, _, calendar, is_done) {
   is_done == is_finished(world_at(number), calendar)
 }
 

@@ -116,7 +116,12 @@ pub fn start_over() {
 
 fn adopt(next: Calendar, headline: Str) {
   @news = headline + words.outcome(@verdicts, judge_all(@world, next))
-  @last_seen = next
-  (here, is_done) = (@number, is_finished(@world, next))
-  @saved.change(it => it.note(here, next, is_done))
+  (here, seen, is_done) = (@number, @calendar, is_finished(@world, next))
+
+  // If this tab has missed a save, it hears of that during the change.
+  if @saved.change(it => it.note(here, seen, next, is_done)) {
+    @last_seen = next
+  } else {
+    @news = "Another tab has changed this calendar, so your move wasn’t made."
+  }
 }

@@ -25,7 +25,18 @@ pub fn Progress.best(self, number: Int) -> Int? {
   record.best
 }
 
-pub fn Progress.note(edit self, number: Int, calendar: Calendar, is_finished: Bool) {
+// Records the calendar that the keeper has made from `seen`. Returns false if that one is out of date.
+pub fn Progress.note(
+  edit self,
+  number: Int,
+  seen: Calendar,
+  calendar: Calendar,
+  is_finished: Bool,
+) -> Bool {
+  // A calendar that the keeper hasn't seen is never replaced, and nothing else stops a move.
+  claim result == ((old self).calendar(number, seen.custom) == seen)
+  claim result or identical(self, old self)
+
   // Playing on never loses a result or makes it worse, and only a finished calendar earns one.
   claim every world: Int {
     if (old self).best(world) is some(before) { @best(world) is some(now) and now <= before }
@@ -36,23 +47,26 @@ pub fn Progress.note(edit self, number: Int, calendar: Calendar, is_finished: Bo
   }
 
   // A finished calendar earns just its own count, unless an earlier result was better.
-  claim if is_finished {
+  claim if result and is_finished {
     (earned, before) = (calendar.decree_count(), (old self).best(number))
     @best(number) == (if before is some(better) and better < earned { better } else { earned })
   }
 
   // The calendar comes back as it was recorded, and nothing else that's saved is touched.
-  claim @calendar(number, calendar.custom) == calendar
+  claim if result { @calendar(number, calendar.custom) == calendar }
   claim every world: Int {
     world == number or @records.get(world) == (old @records).get(world)
   }
 
   claim @last_world == old @last_world
 
+  if @calendar(number, seen.custom) != seen { return false }
   edit record = @records.get_or_insert(number, Record {})
   record.months = calendar.months
   if is_finished {
     decrees = calendar.decree_count()
     record.best = min(decrees, record.best else decrees)
   }
+
+  true
 }
