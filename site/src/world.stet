@@ -52,6 +52,11 @@ pub fn World.sky(self) -> Sky {
 }
 
 pub fn World.custom(self) -> Custom {
+  // Decrees are judged by the world's own months, and may use all of the charted sky but no more.
+  claim result.month_count == @years * @months_a_year
+  claim result.month_days == @month_days and result.leap_days == @leap_days
+  claim result.horizon() == @sky().charted_days
+
   month_count = @years * @months_a_year
   Custom {
     month_count: u8(month_count),
