@@ -25,7 +25,7 @@ pub fn Progress.best(self, number: Int) -> Int? {
   record.best
 }
 
-// Records the calendar that the keeper has made from `seen`. Returns false if that one is out of date.
+// Records the calendar that the keeper has made from `seen`. Returns false if `seen` is stale.
 pub fn Progress.note(
   edit self,
   number: Int,
