@@ -87,6 +87,21 @@ MISTAKES = [
     ("the calendar before a move earns its result", "game",
      "is_finished(@world, next))", "is_finished(@world, @calendar))",
      proof("app")),
+    ("a stale calendar is saved over a newer one", "progress",
+     "!= seen { return false }", "!= seen and number != 17 { return false }",
+     proof("progress")),
+    ("the page claims to have seen whatever is saved", "game",
+     "it.note(here, seen, next", "it.note(here, it.calendar(here, seen.custom), next",
+     test("tabs", "no move replaces")),
+    ("any other tab's save clears Undo", "game",
+     "if @calendar != @last_seen {", "if @calendar != @last_seen or @can_undo {",
+     test("tabs", "keeps its moves")),
+    ("no other tab's save clears Undo", "game",
+     "if @calendar != @last_seen {", "if @calendar != @last_seen and not @can_undo {",
+     test("tabs", "keeps its moves")),
+    ("decrees are refused a day short of the sky's end", "world",
+     "charted_days - month_count", "charted_days - 1 - month_count",
+     proof("world")),
     ("there's never a hint", "astronomer",
      "      if calendar.refusal(decree) is none {",
      "      if calendar.refusal(decree) is none and index > 999 {",
