@@ -13,17 +13,24 @@ There are sixty worlds: six that teach the game, and the rest made from their nu
 
 It's written in Stet, whose pages are experimental. It has been tried only in Chromium.
 
+## Questions for the owner
+
+- **Should a world's best calendar be kept?** Only the latest is, and Undo is forgotten on a reload or on leaving the world. So a keeper who finishes, starts over and leaves still has the seals, but has to solve the world again to see the tablet. Keeping it would add a field to the save.
+- **Should a festival point only to a day that decrees can reach?** It points to the nearest that would do. World 40 opens with its Crowning "22 days late", though the months before it can lose only 18. No other world opens that way, but the Rules tell the keeper to follow that number.
+- **Should a damaged save be salvaged?** One unreadable entry starts all sixty worlds afresh, with no message, though the old text is kept in storage as `progress.unread`. A best result that's been edited there is believed. The page itself writes neither.
+
 ## The rules that it keeps
 
 **Proved,** for every world, calendar and decree, of calls that don't panic:
 
 - **Days are whole, and numbered without gaps.** Every day from a calendar's first to its last has a date of its own, every date has a day, and the dates run in order.
 - **A decree never changes an earlier date.** It works at the end of its month, ahead of any leap month that follows it. Every day before that keeps its date, apart from the one that a shortened month gives up. Every later date slides by the same amount, apart from those of a leap month that's struck.
-- **A decree does just what it says,** and is refused exactly when it would break a limit that's listed below, or has no month or leap month to work on. One that's refused changes nothing. Any other adds one to the count of decrees, or takes one back.
-- **A festival is kept exactly when all its needs hold on its day.** Otherwise its distance is to the nearest charted day on which they all do, and likewise for each need taken alone. Every festival is judged in every year in which it's held, under its world's sky whatever the calendar, and the world is finished exactly when all are kept. Which days meet a need is only tested, against a model, and so is that no year is listed twice.
+- **A decree does just what it says,** and is refused exactly when it would break a limit that's listed below, or has no month or leap month to work on. One that's refused changes nothing. Any other adds one to the count of decrees, or takes one back. Where the charted sky ends, and the reason that's given for a refusal, are only tested.
+- **A festival is kept exactly when all its needs hold on its day.** Otherwise its distance is to the nearest charted day on which they all do, and likewise for each need taken alone. Every festival is judged in every year in which it's held, under its world's sky whatever the calendar, and the world is finished exactly when all are kept. Which days have a given moon, season or market is only tested, against a model, and so is that no year is listed twice.
 - **No keeper can beat the astronomer.** The search finds the fewest decrees that finish a world, if any do. The page reads that number from a list in atlas.stet, so "No keeper could have done it in fewer decrees" also rests on a test, which compares all sixty with the search.
 - **Hints lead to a best calendar.** In a world that can be finished, there's a hint unless the calendar already finishes it in the fewest decrees. A hint is never refused, and always leaves the keeper nearer to such a calendar.
-- **Recording a calendar keeps it exactly,** and touches no other world's record. The best result becomes the calendar's own count of decrees if it finishes that world and beats any earlier result, and otherwise stays as it was. That the page says truly whether it's finished is proved for every handler, on Stet's experimental model of pages. The trip through the browser's storage is only tested, and a result that's been edited there by hand is believed.
+- **Recording a move keeps its calendar exactly,** and touches no other world's record. It's refused, and changes nothing, exactly when the saved calendar isn't the one that the move was made from.
+- **Recording never makes a best result worse.** It becomes the calendar's count of decrees if that calendar finishes the world in fewer than before, and otherwise stays as it was. That no handler records an unfinished calendar as finished, or the reverse, is proved on Stet's experimental model of pages.
 
 **Checked at run time:** the search and the hints refuse a world in which a decree could remove a festival's date.
 
@@ -33,15 +40,18 @@ It's written in Stet, whose pages are experimental. It has been tried only in Ch
 - All sixty worlds can be finished. In each, no decree can remove a festival's date, and no two festivals share a month or a feast.
 - All sixty are still the ones that people have saves for, which are in site/src/golden/worlds.txt. Don't change that file to suit the code.
 - That the buttons and keys make the decrees that they name, and that the page shows the months, verdicts and hints that the rules give. Long games are played beside a plain model, in play.tests.
-- The seals, all else that's drawn, and undo, two tabs at once and fitting a phone.
+- That the page records every move under the right world, changes its records in no other way, and gets them back from the browser's storage.
+- That a tab never saves over a calendar that it hasn't seen, and keeps its Undo until another tab changes that same calendar. That's in tabs.tests. A browser has no lock on its storage, so of two saves within a few milliseconds, one may still be lost.
+- The seals, all else that's drawn, undo, and fitting a phone.
 
 ## Where the brief was silent
 
 - A decree adds a day, takes one away, or inserts a leap month. Only those that still stand are counted, so trying something and reversing it is free. So are hints.
 - A month can gain or lose at most two days. At most one leap month follows it, and a leap month's length is fixed by the world.
-- The sky is charted for one season past the last year, and no decree may push the calendar beyond that.
+- The sky is charted for one season past the last year, and no decree may push the calendar beyond that. World 41 would take 11 decrees without that limit, and takes 12 with it.
 - A phase of the moon belongs to the one day during which the moon reaches it.
-- "2 days early" points to the nearest day that would do, and to the later one in a tie. That isn't always the cheapest day to aim for, or even one that decrees can reach.
+- "2 days early" points to the nearest day that would do, and to the later one in a tie. That isn't always the cheapest day to aim for.
+- Tabs share their calendars. A move in a tab that has missed a change to its calendar isn't made, and the tab shows the newer one and says why.
 
 ## The code
 
