@@ -1,13 +1,11 @@
 import json
-import test_tabs { BrowserTab, css, open_tab }
+import test_tabs { css, open_tab }
 import ./atlas { fewest_at, world_at, world_count }
-import ./helpers { open_world, travel }
+import ./helpers { decrees, open_world, travel }
 import ./moon { lit_part }
 import ./progress { Progress }
 
 with test_tabs
-
-fn decrees(tab: BrowserTab) -> Text { tab.texts(css(".tally strong"))[1] }
 
 // The vigil is on days 45, 100 and 155. Winter is the last 15 days of each 60, and the new moons in
 // or near it are on days 45, 56, 101, 112, 157 and 168.

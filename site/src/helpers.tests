@@ -29,14 +29,38 @@ pub fn decreed(world: World, decrees: [(Act, Int)]) -> Calendar {
   calendar
 }
 
-pub fn open_world(number: Int) -> BrowserTab {
+pub fn open_save(text: Str) -> BrowserTab {
   tab = open_blank_tab()
-  tab.store(:local, "progress", `{"last_world":` + "{number}}")
+  tab.store(:local, "progress", text)
   tab.visit("/")
   tab
 }
 
+pub fn open_world(number: Int) -> BrowserTab { open_save(`{"last_world":` + "{number}}") }
+
 pub fn travel(tab: BrowserTab, number: Int) {
   tab.click("Worlds")
   tab.click(css("[data-world='{number}']"))
+}
+
+pub fn decrees(tab: BrowserTab) -> Text { tab.texts(css(".tally strong"))[1] }
+
+// Presses each letter's key in turn.
+pub fn press_keys(tab: BrowserTab, keys: Str) {
+  for key in keys.chars { tab.press("{key}") }
+}
+
+pub fn choose_month(tab: BrowserTab, index: Int) {
+  tab.click(css(".month:has(#month-{index}) .tile"))
+}
+
+// Lengthens Thaw I, puts a leap month after Reed II, and shortens Reed I.
+pub fn finish_in_three(tab: BrowserTab) { press_keys(tab, "wdddddeaaaas") }
+
+// The seals that the list of worlds shows for each of these.
+pub fn seals_of(tab: BrowserTab, numbers: [Int]) -> List<Int> {
+  tab.click("Worlds")
+  seals = numbers.map(number => Int(tab.count(css("[data-world='{number}'] .earned"))))
+  tab.click("Close")
+  seals
 }
