@@ -51,7 +51,7 @@ pub fn press_keys(tab: BrowserTab, keys: Str) {
 }
 
 pub fn choose_month(tab: BrowserTab, index: Int) {
-  tab.click(css(".month:has(#month-{index}) .tile"))
+  tab.press_in(css(".month:has(#month-{index})"), "enter")
 }
 
 // Lengthens Thaw I, puts a leap month after Reed II, and shortens Reed I.
