@@ -2,7 +2,7 @@
 
 A puzzle for the browser. You keep the calendar of a new world, whose moon and sun refuse to agree. Its years are drawn as one spiral, with a fixed ribbon of days and a band of clay months that slides along it. Each festival needs a certain moon, season or market day.
 
-Pick a month, and **lengthen** it, **shorten** it or put a **leap month** after it. Every later date slides, which mends one festival and upsets others. Keep them all, and you receive your calendar as a clay tablet, which you can save as a picture. It has three seals if nobody could have used fewer decrees.
+Pick a month, and **lengthen** it, **shorten** it or put a **leap month** after it. Every later date slides, which mends one festival and upsets others. Keep them all, and you receive your calendar as a clay tablet, which you can save as a picture. It has three seals if nobody could have used fewer decrees. **Best calendar** brings back your best finish, so trying to beat it risks nothing.
 
 There are sixty worlds: six that teach the game, and the rest made from their numbers. **Hint** asks the astronomer, and **Rules** lists the keys. Your calendars are saved in the browser.
 
@@ -15,7 +15,6 @@ It's written in Stet, whose pages are experimental. It has been tried only in Ch
 
 ## Questions for the owner
 
-- **Should a world's best calendar be kept?** Only the latest is, and Undo is forgotten on a reload or on leaving the world. So a keeper who finishes, starts over and leaves still has the seals, but has to solve the world again to see the tablet. Keeping it would add a field to the save.
 - **Should a festival point only to a day that decrees can reach?** It points to the nearest that would do. World 40 opens with its Crowning "22 days late", though the months before it can lose only 18. No other world opens that way, but the Rules tell the keeper to follow that number.
 - **Should a damaged save be salvaged?** One unreadable entry starts all sixty worlds afresh, with no message, though the old text is kept in storage as `progress.unread`. A best result that's been edited there is believed. The page itself writes neither.
 
@@ -43,6 +42,12 @@ It's written in Stet, whose pages are experimental. It has been tried only in Ch
 - That the page records every move under the right world, changes its records in no other way, and gets them back from the browser's storage.
 - That a tab never saves over a calendar that it hasn't seen, and keeps its Undo until another tab changes that same calendar. That's in tabs.tests. A browser has no lock on its storage, so of two saves within a few milliseconds, one may still be lost.
 - The seals, all else that's drawn, undo, and fitting a phone.
+
+## What's saved
+
+- Each world keeps its present calendar, its best result, and its best calendar: of those that have finished it, the one with the fewest decrees, and the first in a tie. Bringing that back is a move like any other.
+- A saved calendar that finishes its world counts as a finish. An older save may have seals and no such calendar. Those seals stay, and the next finish becomes the best calendar even if it's worse.
+- A saved best calendar that doesn't fit or doesn't finish its world counts as none, with no message.
 
 ## Where the brief was silent
 

@@ -10,15 +10,11 @@ import ./help { Almanac, Help }
 import ./keys
 import ./progress { Progress }
 import ./reward { Reward }
-import ./verdict { is_finished }
 import ./wheel { Wheel }
 import ./world_picker { WorldPicker }
 
-// Whichever handler saves a calendar, it earns a result exactly when it finishes the world that
-// it's saved under.
-claim before Progress.note(_, number, _, calendar, is_done) {
-  is_done == is_finished(world_at(number), calendar)
-}
+// Whichever handler saves a calendar, it's judged by the world that it's saved under.
+claim before Progress.note(_, number, world, _, _) { world == world_at(number) }
 
 view Page() {
   var listener = shortcuts.Listener()

@@ -87,6 +87,11 @@ pub view Tools() {
     >
       <Icon name={icons.eraser}/>"Start over"
     </button>
+    if game.best_calendar is some(best) {
+      <button class="ghost small" disabled={best == game.calendar} on.click={game.restore_best()}>
+        <Icon name={icons.award}/>"Best calendar"
+      </button>
+    }
     <button class="ghost small" on.click={game.ask_astronomer()}>
       <Icon name={icons.telescope}/>"Hint"
     </button>

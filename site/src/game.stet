@@ -34,6 +34,7 @@ pub live fewest = fewest_at(@number)
 tested claim @sky == @world.sky()
 
 pub live calendar = @progress.calendar(@number, @world.custom())
+pub live best_calendar = @progress.best_calendar(@number, @world)
 pub live verdicts = judge_all(@world, @calendar)
 pub live kept_count = @verdicts.count(verdict => verdict.is_kept())
 pub live is_won = is_finished(@world, @calendar)
@@ -114,12 +115,18 @@ pub fn start_over() {
   adopt(Calendar(@calendar.custom), "Every decree is repealed.")
 }
 
+pub fn restore_best() {
+  best = @best_calendar else return
+  @history.record(@calendar)
+  adopt(best, "Your best calendar is restored.")
+}
+
 fn adopt(next: Calendar, headline: Str) {
   @news = headline + words.outcome(@verdicts, judge_all(@world, next))
-  (here, seen, is_done) = (@number, @calendar, is_finished(@world, next))
+  (here, this_world, seen) = (@number, @world, @calendar)
 
   // If this tab has missed a save, it hears of that during the change.
-  if @saved.change(it => it.note(here, seen, next, is_done)) {
+  if @saved.change(it => it.note(here, this_world, seen, next)) {
     @last_seen = next
   } else {
     @news = "Another tab has changed this calendar, so your move wasn’t made."

@@ -131,9 +131,10 @@ test "a worse finish doesn't take away a seal" {
 test "what's saved is the calendar, and just the result that it earned" {
   tab = open_tab("/")
   for key in ["w", "d", "d", "d", "d", "d", "e", "a", "a", "a", "a", "s"] { tab.press(key) }
-  months = `{"days":11},{"days":9},{"days":10},{"days":10},{"days":10},{"days":10,"leap_days":7},{"days":10},{"days":10}`
+  months = `[{"days":11},{"days":9},{"days":10},{"days":10},{"days":10},{"days":10,"leap_days":7},{"days":10},{"days":10}]`
+  expected = `{"records":[[1,{"best":3,"months":` + months + `,"best_months":` + months + "}]]}"
   expect json.try_decode<Progress>(tab.stored(:local, "progress") else "")
-    == json.decode<Progress>(`{"records":[[1,{"best":3,"months":[` + months + "]}]]}")
+    == json.decode<Progress>(expected)
   tab.click("Worlds")
   expect tab.count(css("[data-world='1'] .earned")) == 2
 }

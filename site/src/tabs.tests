@@ -4,7 +4,7 @@ import json
 import random
 import test_tabs { BrowserTab, css, open_tab }
 import ./calendar { Month }
-import ./helpers { travel }
+import ./helpers { press_keys, travel }
 import ./progress { Progress, Record }
 
 with test_tabs
@@ -101,4 +101,18 @@ test "no move replaces a calendar that its tab hasn't seen, or is stopped by ano
   expect saved_progress(tab).records[1].months[0].days == model.days
   expect tab.has_text(css(".news"), "Another tab") == (number == 1)
   check_page(tab, model)
+}
+
+test "the best calendar doesn't replace one that its tab hasn't seen either" {
+  tab = open_tab("/")
+  press_keys(tab, "wds")
+  tab.click("Start over")
+  var progress = saved_progress(tab)
+  progress.records[1].months[0].days = 8
+  tab.store(:local, "progress", json.encode(progress), is_heard: false)
+  tab.click("Best calendar")
+  expect saved_progress(tab) == progress and tab.has_text(css(".news"), "Another tab")
+  expect tab.is_disabled("Undo") and not tab.is_visible("Receive your tablet")
+  tab.click("Best calendar")
+  expect tab.is_visible("Receive your tablet")
 }
