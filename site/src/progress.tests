@@ -1,4 +1,6 @@
 import test_tabs { css }
+import ./astronomer { advice }
+import ./atlas { fewest_at, world_at }
 import ./helpers { finish_in_three, open_save, seals_of }
 
 test "a saved result that nobody could have earned counts as none" with test_tabs {
@@ -6,4 +8,49 @@ test "a saved result that nobody could have earned counts as none" with test_tab
   expect seals_of(tab, [1]) == [0] and tab.has_text(css(".news"), "Pick a month")
   finish_in_three(tab)
   expect seals_of(tab, [1]) == [2]
+}
+
+// What a save may hold in place of a calendar.
+type Months = missing | misfit | unfinished | best_finish | worse_finish
+
+// A world's best finish, with a needless decree in its last month for a worse one.
+fn months_of(kind: Months, world: World) -> List<Month> {
+  var calendar = Calendar(world.custom())
+  while advice(world, calendar) is some(decree) { calendar = calendar.after(decree) }
+  var months = copy calendar.months
+  match kind {
+    :missing => months.clear()
+    :misfit => months.push(Month { days: world.month_days })
+    :unfinished => months.reverse()
+    :best_finish => {}
+    :worse_finish => months[months.size - 1].days -= 1
+  }
+
+  months
+}
+
+table spare_decrees(kind: Months) -> Int? {
+  :best_finish  => 0
+  :worse_finish => 1
+  else          => none
+}
+
+test "a world's result is the best that a keeper could have earned, of all that its record shows" {
+  set_time_limit(120s)
+  number = each(1, 6, 20)
+  (world, fewest) = (world_at(number), fewest_at(number))
+  samples = Months.all.map(kind => (months_of(kind, world), spare_decrees(kind)))
+  stated_results: List<Int?> = [none, -4, 0, fewest - 1, fewest, fewest + 1, fewest + 3]
+  for stated in stated_results {
+    for (months, spare) in samples {
+      for (best_months, best_spare) in samples {
+        var progress = Progress {}
+        progress.records[number] = Record { months, best: stated, best_months }
+        finishes = [spare, best_spare].filter_map(it => it.map(extra => fewest + extra))
+        results = finishes + [stated].filter_map(it => it).filter(it => it >= fewest)
+        expect progress.best(number) == results.min()
+        expect progress.best_calendar(number, world).map(it => it.decree_count()) == finishes.min()
+      }
+    }
+  }
 }
