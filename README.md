@@ -16,7 +16,7 @@ It's written in Stet, whose pages are experimental. It has been tried only in Ch
 ## Questions for the owner
 
 - **Should a festival point only to a day that decrees can reach?** It points to the nearest that would do. World 40 opens with its Crowning "22 days late", though the months before it can lose only 18. No other world opens that way, but the Rules tell the keeper to follow that number.
-- **Should a damaged save be salvaged?** One unreadable entry starts all sixty worlds afresh, with no message, though the old text is kept in storage as `progress.unread`. A best result that's been edited there is believed. The page itself writes neither.
+- **Should a damaged save be salvaged?** One unreadable entry starts all sixty worlds afresh, with no message, though the old text is kept in storage as `progress.unread`.
 
 ## The rules that it keeps
 
@@ -47,7 +47,7 @@ It's written in Stet, whose pages are experimental. It has been tried only in Ch
 
 - Each world keeps its present calendar, its best result, and its best calendar: of those that have finished it, the one with the fewest decrees, and the first in a tie. Bringing that back is a move like any other.
 - A saved calendar that finishes its world counts as a finish. An older save may have seals and no such calendar. Those seals stay, and the next finish becomes the best calendar even if it's worse.
-- A saved best calendar that doesn't fit or doesn't finish its world counts as none, with no message.
+- A saved best calendar that doesn't fit or doesn't finish its world counts as none, and so does a result below the world's fewest decrees. Neither gets a message. An edited result that could have been earned is believed.
 
 ## Where the brief was silent
 

@@ -1,4 +1,5 @@
 // The sixty worlds. The first six are made by hand, and each teaches one thing.
+import ./calendar { Custom }
 import ./far_worlds
 import ./world { Festival, World }
 
@@ -7,6 +8,17 @@ pub type WorldNumber = Int where 1 <= it <= world_count
 
 pub fn world_at(number: WorldNumber) -> World {
   if number <= near_worlds.size { near_worlds[number - 1] } else { far_worlds.make(number) }
+}
+
+// A world's custom, without the wait for making the world.
+pub fn custom_at(number: WorldNumber) -> Custom {
+  claim if world_at(number) returns world { result == world.custom() }
+
+  if number <= near_worlds.size {
+    near_worlds[number - 1].custom()
+  } else {
+    far_worlds.custom(number)
+  }
 }
 
 // The fewest decrees that finish each world. Making all sixty and searching them is too slow for

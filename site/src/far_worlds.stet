@@ -2,7 +2,7 @@
 // change to what's drawn here, or to its order, replaces the worlds that people have played.
 import random { Rng }
 import ./astronomer { fewest_decrees }
-import ./calendar { most_change }
+import ./calendar { Custom, most_change }
 import ./sky { Need }
 import ./world { Feast, Festival, World }
 
@@ -18,11 +18,19 @@ const most_decrees_a_festival = 5
 type Kind = lunar | fair | seasonal | royal
 
 pub fn make(number: Int) -> World {
+  claim result.custom() == custom(number)
+
   var rng = random.new(number)
   var world = empty_world(number, edit rng)
   for kind in Kind.all { add_festival(edit world, kind, edit rng) }
   world.festivals.sort_by(festival => festival.month)
   world
+}
+
+// It's the festivals that take time to make, and the custom doesn't depend on them.
+pub fn custom(number: Int) -> Custom {
+  var rng = random.new(number)
+  empty_world(number, edit rng).custom()
 }
 
 fn empty_world(number: Int, edit rng: Rng) -> World {

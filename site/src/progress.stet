@@ -1,7 +1,7 @@
 // What's saved in the browser: for each world, the keeper's calendar, best calendar and best
 // result.
 import json { Json }
-import ./atlas { WorldNumber }
+import ./atlas { WorldNumber, custom_at, fewest_at, world_at }
 import ./calendar { Calendar, Custom, Month }
 import ./verdict { finishes, is_finished }
 import ./world { World }
@@ -26,13 +26,6 @@ pub fn Progress.calendar(self, number: Int, custom: Custom) -> Calendar {
   Calendar.with_months(custom, record.months) else Calendar(custom)
 }
 
-pub fn Progress.best(self, number: Int) -> Int? {
-  claim result == (if @records.has(number) { @records[number].best } else { none })
-
-  record = try @records.get(number)
-  record.best
-}
-
 // The calendar with these months, if it fits the world and finishes it.
 fn finish(world: World, months: [Month]) -> Calendar? {
   calendar = try Calendar.with_months(world.custom(), months)
@@ -54,18 +47,68 @@ pub fn Progress.best_calendar(self, number: Int, world: World) -> Calendar? {
   record.best_calendar(world)
 }
 
+// A result that no keeper could have earned counts as none.
+fn believed(decrees: Int?, number: WorldNumber) -> Int? {
+  if decrees is some(count) and count >= fewest_at(number) { count } else { none }
+}
+
+// The better of the result that the record states and the one that its best calendar shows.
+fn Record.best_result(self, number: WorldNumber, world: World) -> Int? {
+  stated = believed(@best, number)
+  calendar = @best_calendar(world) else return stated
+  shown = believed(calendar.decree_count(), number) else return stated
+  min(shown, stated else shown)
+}
+
+// Whether these months would be a better result than the stated one, if they finished the world.
+fn Record.is_rivaled_by(self, months: [Month], number: WorldNumber) -> Bool {
+  calendar = Calendar.with_months(custom_at(number), months) else return false
+  decrees = believed(calendar.decree_count(), number) else return false
+  decrees < (believed(@best, number) else return true)
+}
+
+spec fn Progress.result_in(self, number: WorldNumber, world: World) -> Int? {
+  record = try @records.get(number)
+  record.best_result(number, world)
+}
+
+pub fn Progress.best(self, number: WorldNumber) -> Int? {
+  claim if world_at(number) returns world {
+    if @result_in(number, world) returns expected { result == expected }
+  }
+
+  // Whatever was saved, no result is below the world's fewest decrees.
+  claim if result is some(decrees) { decrees >= fewest_at(number) }
+
+  // The list of worlds asks about all sixty, so a world is only made if it could change the answer.
+  record = try @records.get(number)
+  if record.is_rivaled_by(record.months, number)
+      or record.is_rivaled_by(record.best_months, number) {
+    record.best_result(number, world_at(number))
+  } else {
+    believed(record.best, number)
+  }
+}
+
 // Writes down what the present calendar has earned, so that it outlasts the next move.
-fn Record.keep_finish(edit self, world: World) {
-  calendar = @best_calendar(world) else return
-  @best_months = calendar.months
-  decrees = calendar.decree_count()
-  @best = min(decrees, @best else decrees)
+fn Record.keep_finish(edit self, number: WorldNumber, world: World) {
+  @best = @best_result(number, world)
+  if @best_calendar(world) is some(calendar) { @best_months = calendar.months }
+}
+
+// True of each world and its fewest decrees, which atlas.tests holds to the astronomer's search.
+spec fn takes_at_least(world: World, decrees: Int) -> Bool {
+  every calendar: Calendar {
+    if calendar.custom == world.custom() and finishes(world, calendar) {
+      calendar.decree_count() >= decrees
+    }
+  }
 }
 
 // Records the calendar that the keeper has made from `seen`. Returns false if `seen` is stale.
 pub fn Progress.note(
   edit self,
-  number: Int,
+  number: WorldNumber,
   world: World,
   seen: Calendar,
   calendar: Calendar,
@@ -73,24 +116,24 @@ pub fn Progress.note(
   require calendar.custom == world.custom()
 
   spec is_finish = finishes(world, calendar)
+  spec earlier_result = (old self).result_in(number, world)
 
   // A calendar that the keeper hasn't seen is never replaced, and nothing else stops a move.
   claim result == ((old self).calendar(number, seen.custom) == seen)
   claim result or identical(self, old self)
 
   // Playing on never loses a result or makes it worse, and only a finished calendar earns one.
-  claim every other: Int {
-    if (old self).best(other) is some(before) { @best(other) is some(now) and now <= before }
+  claim if earlier_result is some(before) {
+    @result_in(number, world) is some(now) and now <= before
   }
 
-  claim every other: Int {
-    (is_finish and other == number) or @best(other) == (old self).best(other)
-  }
+  claim is_finish or @result_in(number, world) == earlier_result
 
   // A finished calendar earns just its own count, unless an earlier result was better.
-  claim if result and is_finish {
-    (earned, before) = (calendar.decree_count(), (old self).best(number))
-    @best(number) == (if before is some(better) and better < earned { better } else { earned })
+  claim if result and is_finish and takes_at_least(world, fewest_at(number)) {
+    earned = calendar.decree_count()
+    @result_in(number, world)
+      == (if earlier_result is some(better) and better < earned { better } else { earned })
   }
 
   // The best calendar is never lost, and gives way only to one that finishes in fewer decrees.
@@ -116,8 +159,8 @@ pub fn Progress.note(
 
   if @calendar(number, seen.custom) != seen { return false }
   edit record = @records.get_or_insert(number, Record {})
-  record.keep_finish(world)
+  record.keep_finish(number, world)
   record.months = calendar.months
-  record.keep_finish(world)
+  record.keep_finish(number, world)
   true
 }
