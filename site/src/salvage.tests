@@ -1,6 +1,11 @@
 // Opens saves that have been damaged.
+import json
 import test_tabs { css }
-import ./helpers { decrees, open_save, seals_of }
+import ./astronomer { advice }
+import ./atlas { WorldNumber, world_at }
+import ./calendar { Calendar }
+import ./helpers { decrees, open_save, open_world, seals_of, travel }
+import ./progress { Progress, Record }
 
 with test_tabs
 
@@ -30,4 +35,70 @@ test "text that isn't a save starts afresh, and is set aside" {
   tab.click("Lengthen")
   tab.reload()
   expect not tab.is_visible(warning) and tab.stored(:local, "progress.unread") == text
+}
+
+// The keeper has finished the world in the fewest decrees, and started over.
+fn played(number: WorldNumber) -> Record {
+  world = world_at(number)
+  plain = Calendar(world.custom())
+  var best = plain
+  while advice(world, best) is some(decree) { best = best.after(decree) }
+  Record { months: plain.months, best: best.decree_count(), best_months: best.months }
+}
+
+// Ways for a world's entry to become unreadable, which leave the save as JSON.
+fn damaged_forms(number: Int, record: Record) -> List<Text> {
+  body = json.encode(record)
+  bodies: List<Text> = [
+    "null",
+    body.replace(`"days":`, `"dais":`),
+    body.replace(`"days":`, `"days":9`),
+    body.replace(`"best":`, `"best":0.`),
+    body.replace(`"best":`, `"best":1e999`),
+    body.replace(`"best":`, `"best":99999999999999999999`),
+    body.replace(`"best":`, `"best":3,"best":`),
+    body.replace(`"best_months":[`, `"best_months":["x",`),
+    `{"months":` + "[".repeat(300) + "]".repeat(300) + "}",
+  ]
+  shapes: List<Text> = ["null", "[]", "[{number}]", body, "[{number},{body},1]", "[null,{body}]"]
+
+  // The last takes the number of World 4, whose calendar is of another size.
+  bodies.map(it => "[{number},{it}]") + shapes + ["[4,{body}]"]
+}
+
+// A save of the first four worlds in which one entry is damaged, with what should be left of it.
+fn each_damaged_save() -> (Text, Map<Int, Record>) {
+  var records = Map.of([1, 2, 3, 4], number => (number, played(number)))
+  var entries = records.map((number, record) => json.encode((number, record)))
+  victim = each(1, 2, 3)
+  forms = damaged_forms(victim, records[victim])
+  entries[victim - 1] = forms[each(0..forms.size)]
+  if victim == 3 { entries.reverse() }
+  _ = records.swap_remove(victim)
+  (`{"last_world":4,"records":[` + entries.join(",") + "]}", records)
+}
+
+test "no damage to one entry costs another world its calendar, best calendar or seals" {
+  set_time_limit(240s)
+  (text, records) = each_damaged_save()
+  tab = open_save(text)
+  expect tab.is_visible("World 4") and tab.is_visible(warning)
+  expect seals_of(tab, [1, 2, 3, 4]) == [1, 2, 3, 4].map(it => if records.has(it) { 3 } else { 0 })
+  travel(tab, 5)
+  expect json.try_decode<Progress>(tab.stored(:local, "progress") else "")
+    == Progress { last_world: 5, records }
+  expect tab.stored(:local, "progress.unread") == text
+}
+
+test "nor does damage that's done while the page is open, whether or not the tab has heard of it" {
+  tab = open_world(2)
+  text = `{"last_world":2,"records":[[3,"x"],` + json.encode((1, played(1))) + "]}"
+  tab.store(:local, "progress", text, is_heard: each(true, false))
+  for button in ["Lengthen", "Lengthen"] { tab.click(button) }
+  tab.reload()
+  expect decrees(tab) == "2 decrees" and seals_of(tab, [1]) == [3]
+  expect tab.stored(:local, "progress.unread") == text
+  travel(tab, 1)
+  tab.click("Best calendar")
+  expect tab.is_visible("Receive your tablet")
 }
