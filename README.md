@@ -16,7 +16,6 @@ It's written in Stet, whose pages are experimental. It has been tried only in Ch
 ## Questions for the owner
 
 - **Should a festival point only to a day that decrees can reach?** It points to the nearest that would do. World 40 opens with its Crowning "22 days late", though the months before it can lose only 18. No other world opens that way, but the Rules tell the keeper to follow that number.
-- **Should a damaged save be salvaged?** One unreadable entry starts all sixty worlds afresh, with no message, though the old text is kept in storage as `progress.unread`.
 
 ## The rules that it keeps
 
@@ -48,6 +47,8 @@ It's written in Stet, whose pages are experimental. It has been tried only in Ch
 - Each world keeps its present calendar, its best result, and its best calendar: of those that have finished it, the one with the fewest decrees, and the first in a tie. Bringing that back is a move like any other.
 - A saved calendar that finishes its world counts as a finish. An older save may have seals and no such calendar. Those seals stay, and the next finish becomes the best calendar even if it's worse.
 - A saved best calendar that doesn't fit or doesn't finish its world counts as none, and so does a result below the world's fewest decrees. Neither gets a message. An edited result that could have been earned is believed.
+- Each world's entry stands or falls alone, and one that can't be read is dropped whole. A last world that can't be read means World 1. Text that isn't JSON, such as a save that's been cut short, starts afresh. In each case the desk says so on opening, until the next save, which sets the old text aside as `progress.unread`.
+- Of two entries under one number, the first is kept, unless only the other has a calendar that fits that world.
 
 ## Where the brief was silent
 
@@ -64,7 +65,7 @@ It's all in site/src, where a view's styles and tests are beside it.
 
 | | |
 |-|-|
-| Rules, with no vars or views | calendar, sky, world, verdict, astronomer, progress |
+| Rules, with no vars or views | calendar, sky, world, verdict, astronomer, progress, salvage |
 | Why the search and the hints are right | proofs/astronomer |
 | The worlds | atlas, far_worlds |
 | State | game, keys |

@@ -5,10 +5,13 @@ import ./astronomer
 import ./atlas { WorldNumber, fewest_at, world_at }
 import ./calendar as calendars { Act, Calendar, Decree }
 import ./progress as saving { Progress }
+import ./salvage { is_damaged, read_save }
 import ./verdict { is_finished, judge_all }
 import ./words
 
-live saved = storage.slot("progress", Progress {}, on.outside_change: hear_other_tab())
+live saved =
+  storage.slot("progress", Progress {}, from_text: read_save, on.outside_change: hear_other_tab())
+
 pub live progress = @saved.value
 
 // Each tab stays in its own world, and a new one opens in the last that was visited.
@@ -21,7 +24,11 @@ pub var month = 0
 pub var watched = 0
 
 // What came of the keeper's last move.
-pub var news = ""
+pub var news = if damaged_text() is none {
+  ""
+} else {
+  "Some of your saved progress couldn’t be read."
+}
 
 var history = History<Calendar>.new()
 
@@ -51,7 +58,18 @@ pub fn visit(destination: WorldNumber) {
   @month = 0
   @watched = 0
   forget_moves()
+  set_damage_aside()
   @saved.change(it => it.last_world = destination)
+}
+
+fn damaged_text() -> Text? {
+  text = try Storage.get(:local, "progress")
+  if is_damaged(text) { text } else { none }
+}
+
+// Call this before a save. The slot does it only for text of which nothing could be read.
+fn set_damage_aside() {
+  if damaged_text() is some(text) { _ = Storage.set(:local, "progress.unread", text) }
 }
 
 // All the worlds are saved together, so another tab's save may have left this one as it was.
@@ -124,6 +142,7 @@ pub fn restore_best() {
 fn adopt(next: Calendar, headline: Str) {
   @news = headline + words.outcome(@verdicts, judge_all(@world, next))
   (here, this_world, seen) = (@number, @world, @calendar)
+  set_damage_aside()
 
   // If this tab has missed a save, it hears of that during the change.
   if @saved.change(it => it.note(here, this_world, seen, next)) {

@@ -4,7 +4,7 @@ import test_tabs { css }
 import ./astronomer { advice }
 import ./atlas { WorldNumber, world_at }
 import ./calendar { Calendar }
-import ./helpers { decrees, open_save, open_world, seals_of, travel }
+import ./helpers { decrees, finish_in_three, open_save, open_world, seals_of, travel }
 import ./progress { Progress, Record }
 
 with test_tabs
@@ -101,4 +101,13 @@ test "nor does damage that's done while the page is open, whether or not the tab
   travel(tab, 1)
   tab.click("Best calendar")
   expect tab.is_visible("Receive your tablet")
+}
+
+test "a best calendar that doesn't fit or doesn't finish counts as none, with no warning" {
+  months = each(`{"days":11},{"days":9}`, `{"days":11}` + `,{"days":10}`.repeat(7))
+  tab = open_save(`{"records":[[1,{"best":3,"best_months":[` + months + "]}]]}")
+  expect not tab.is_visible(warning) and not tab.is_visible("Best calendar")
+  expect seals_of(tab, [1]) == [2]
+  finish_in_three(tab)
+  expect tab.is_disabled("Best calendar") and tab.stored(:local, "progress.unread") is none
 }
