@@ -23,9 +23,23 @@ test "a refused decree says why, and isn't a step to undo" {
   tab = open_tab("/")
   for _ in 0..3 { tab.click("Lengthen") }
   expect heading(tab) == "Thaw I 12 days"
-  expect tab.is_visible("A month can gain only two days. Try an earlier one.")
+  expect tab.is_visible("A month can gain only two days.")
   tab.click("Undo")
   expect heading(tab) == "Thaw I 11 days"
+}
+
+test "a refusal suggests an earlier month only when one has room" {
+  (act, opposite, reason) = each(
+    ("Lengthen", "Shorten", "A month can gain only two days."),
+    ("Shorten", "Lengthen", "A month can lose only two days."),
+  )
+  tab = open_tab("/")
+  for button in [act, act, act] { tab.click(button) }
+  expect tab.texts(css(".news")) == [reason]
+  for button in ["Later month", act, act, act] { tab.click(button) }
+  expect tab.texts(css(".news")) == [reason]
+  for button in ["Earlier month", opposite, "Later month", act] { tab.click(button) }
+  expect tab.texts(css(".news")) == ["{reason} Try an earlier one."]
 }
 
 test "leap months can't outrun the sky" {
