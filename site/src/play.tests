@@ -2,7 +2,7 @@
 import random
 import test_tabs { BrowserTab, css, wait }
 import ./atlas { world_at }
-import ./helpers { open_world }
+import ./helpers { choose_month, open_world }
 import ./spiral { Spiral }
 import ./world { Festival, World }
 
@@ -43,6 +43,12 @@ fn Model.press(edit self, key: Str, month: Int) {
   }
 
   @move_to(next)
+}
+
+fn Model.accepts(self, key: Str, month: Int) -> Bool {
+  var trial = copy self
+  trial.press(key, month)
+  trial.changes != @changes
 }
 
 fn Model.undo(edit self) {
@@ -144,6 +150,31 @@ test "the page agrees with the model through a game of random moves" {
     }
 
     check_page(tab, model)
+  }
+}
+
+// Two leap months leave the first world five days of sky, so lengthening runs out of that too.
+test "the desk says to try an earlier month exactly when one would accept the same decree" {
+  set_time_limit(120s)
+  (key, months) = (each("w", "s"), each([0, 1, 3, 2, 1, 3], [7, 6, 5, 7, 0, 1]))
+  tab = open_world(1)
+  tab.set_frame_rate(2)
+  var model = Model(world_at(1))
+  for month in [2, 4] {
+    choose_month(tab, month)
+    tab.press("e")
+    model.press("e", month)
+  }
+
+  for month in months {
+    choose_month(tab, month)
+    for _ in 0..3 {
+      has_room = List.filled_by(month, earlier => model.accepts(key, earlier)).has(true)
+      is_advised = has_room and not model.accepts(key, month)
+      tab.press(key)
+      model.press(key, month)
+      expect tab.has_text(css(".news"), "Try an earlier one.") == is_advised
+    }
   }
 }
 
