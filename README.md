@@ -53,7 +53,7 @@ It's written in Stet, whose pages are experimental. It has been tried only in Ch
 ## Where the brief was silent
 
 - A decree adds a day, takes one away, or inserts a leap month. Only those that still stand are counted, so trying something and reversing it is free. So are hints.
-- A month can gain or lose at most two days. At most one leap month follows it, and a leap month's length is fixed by the world.
+- A month can gain or lose at most two days. At most one leap month follows it, and a leap month's length is fixed by the world. A month that's at its limit suggests an earlier one only if some earlier month would accept the same decree.
 - The sky is charted for one season past the last year, and no decree may push the calendar beyond that. World 41 would take 11 decrees without that limit, and takes 12 with it.
 - A phase of the moon belongs to the one day during which the moon reaches it.
 - "2 days early" points to the nearest day that would do, and to the later one in a tie. That isn't always the cheapest day to aim for.

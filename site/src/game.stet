@@ -97,7 +97,7 @@ pub fn watch(index: Int) {
 pub fn proclaim(act: Act) {
   decree = Decree { act, month: @month }
   if @calendar.refusal(decree) is some(refusal) {
-    @news = words.refusal_reason(refusal)
+    @news = words.refusal_report(@calendar, decree, refusal)
     return
   }
 

@@ -1,5 +1,5 @@
 // How the page names months, dates and distances.
-import ./calendar { Decree, Refusal }
+import ./calendar { Calendar, Decree, Refusal }
 import ./sky { Need }
 import ./verdict { Verdict }
 import ./world { Occasion, World }
@@ -23,13 +23,18 @@ pub fn signed(number: Int) -> Text {
   if number < 0 { "−{-number}" } else { "+{number}" }
 }
 
-pub table refusal_reason(refusal: Refusal) -> Str {
+table refusal_reason(refusal: Refusal) -> Str {
   :no_such_month => "There is no such month."
-  :too_long      => "A month can gain only two days. Try an earlier one."
-  :too_short     => "A month can lose only two days. Try an earlier one."
+  :too_long      => "A month can gain only two days."
+  :too_short     => "A month can lose only two days."
   :has_leap      => "A leap month already follows this one."
   :has_no_leap   => "No leap month follows this one."
   :past_the_sky  => "That would run the calendar off the end of the charted sky."
+}
+
+pub fn refusal_report(calendar: Calendar, decree: Decree, refusal: Refusal) -> Text {
+  has_advice = refusal is :too_long | :too_short and calendar.accepts_earlier(decree)
+  refusal_reason(refusal) + (if has_advice { " Try an earlier one." } else { "" })
 }
 
 pub fn days(count: Int) -> Text { count.with_noun("day", "days") }
