@@ -13,10 +13,6 @@ There are sixty worlds: six that teach the game, and the rest made from their nu
 
 It's written in Stet, whose pages are experimental. It has been tried only in Chromium.
 
-## Questions for the owner
-
-- **Should a festival point only to a day that decrees can reach?** It points to the nearest that would do. World 40 opens with its Crowning "22 days late", though the months before it can lose only 18. No other world opens that way, but the Rules tell the keeper to follow that number.
-
 ## The rules that it keeps
 
 **Proved,** for every world, calendar and decree, of calls that don't panic:
@@ -56,7 +52,7 @@ It's written in Stet, whose pages are experimental. It has been tried only in Ch
 - A month can gain or lose at most two days. At most one leap month follows it, and a leap month's length is fixed by the world. A month that's at its limit suggests an earlier one only if some earlier month would accept the same decree.
 - The sky is charted for one season past the last year, and no decree may push the calendar beyond that. World 41 would take 11 decrees without that limit, and takes 12 with it.
 - A phase of the moon belongs to the one day during which the moon reaches it.
-- "2 days early" points to the nearest day that would do, and to the later one in a tie. That isn't always the cheapest day to aim for.
+- "2 days early" points to the nearest day that would do, and to the later one in a tie. That isn't always the cheapest day to aim for, or one that decrees can reach, and the Rules say that another will do.
 - Tabs share their calendars. A move in a tab that has missed a change to its calendar isn't made, and the tab shows the newer one and says why.
 
 ## The code

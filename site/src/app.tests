@@ -22,6 +22,12 @@ test "keys make no decrees behind a dialog" {
   expect tab.texts(css(".desk h3")) == ["Thaw I 9 days"]
 }
 
+test "the rules warn that the nearest gold day may be out of reach" {
+  tab = open_tab("/")
+  tab.click("Rules")
+  expect tab.has_text(css(".help"), "gold day may be out of reach, and another will do as well.")
+}
+
 test "the almanac gives the world's lengths" {
   expect open_tab("/").texts(css(".almanac li")) == [
     "The sun takes 44 days, and a plain year 40.",

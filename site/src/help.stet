@@ -41,7 +41,8 @@ pub view Help(on.close) {
     <p>
       <strong>"Keep every festival. "</strong>
       "Pick one, and the days that would suit it are edged in gold. "
-      "If it’s marked +2, it’s two days early, so add two days to the months before its own."
+      "If it’s marked +2, it’s two days early, so add two days to the months before its own. "
+      "The nearest gold day may be out of reach, and another will do as well."
     </p>
     <p>
       <strong>"Use few decrees. "</strong>
