@@ -43,6 +43,14 @@ pub fn Progress.best_calendar(self, number: Int, world: World) -> Calendar? {
   // Whatever was saved, a best calendar is one of its world's, and finishes it.
   claim if result is some(best) { best.custom == world.custom() and finishes(world, best) }
 
+  // A saved calendar that finishes its world counts as a finish.
+  claim if @records.get(number) is some(saved) {
+    if Calendar.with_months(world.custom(), saved.months) is some(present)
+        and finishes(world, present) {
+      result is some(best) and best.decree_count() <= present.decree_count()
+    }
+  }
+
   record = try @records.get(number)
   record.best_calendar(world)
 }
@@ -79,6 +87,11 @@ pub fn Progress.best(self, number: WorldNumber) -> Int? {
 
   // Whatever was saved, no result is below the world's fewest decrees.
   claim if result is some(decrees) { decrees >= fewest_at(number) }
+
+  // Seals that could have been earned stay, with or without a calendar to show for them.
+  claim if @records.get(number) is some(saved) and saved.best is some(stated) {
+    stated < fewest_at(number) or (result is some(decrees) and decrees <= stated)
+  }
 
   // The list of worlds asks about all sixty, so a world is only made if it could change the answer.
   record = try @records.get(number)

@@ -1,7 +1,8 @@
+import json
 import test_tabs { css }
 import ./astronomer { advice }
-import ./atlas { fewest_at, world_at }
-import ./helpers { finish_in_three, open_save, seals_of }
+import ./atlas { fewest_at, world_at, world_count }
+import ./helpers { decrees, finish_in_three, open_save, seals_of, travel }
 
 test "a saved result that nobody could have earned counts as none" with test_tabs {
   tab = open_save(`{"records":[[1,{"best":-4}]]}`)
@@ -52,5 +53,30 @@ test "a world's result is the best that a keeper could have earned, of all that 
         expect progress.best_calendar(number, world).map(it => it.decree_count()) == finishes.min()
       }
     }
+  }
+}
+
+test "an older save of all sixty worlds opens with the same calendars and seals" with test_tabs {
+  set_time_limit(240s)
+  numbers = List.filled_by(world_count, index => index + 1)
+
+  // By turns, a world is at its best finish, or has been played on from one with two seals or one.
+  entries = numbers.map(number => {
+    (kind, spare) =
+      [(Months.best_finish, 0), (Months.unfinished, 2), (Months.unfinished, 3)][number % 3]
+    months = months_of(kind, world_at(number))
+    json.fill(`[?,{"months":?,"best":?}]`, number, months, fewest_at(number) + spare)
+  })
+
+  tab = open_save(`{"last_world":60,"records":[` + entries.join(",") + "]}")
+  tab.set_frame_rate(2)
+  expect tab.has_text(css(".news"), "Pick a month") and tab.is_disabled("Best calendar")
+  tab.click("Start over")
+  tab.reload()
+  expect seals_of(tab, numbers) == numbers.map(number => 3 - number % 3)
+  for number in [1, 6, 20, 33] {
+    travel(tab, number)
+    expect decrees(tab) == "{fewest_at(number)} decrees"
+    expect tab.is_visible("Best calendar") == (number % 3 == 0)
   }
 }
