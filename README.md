@@ -22,9 +22,11 @@ It's written in Stet, whose pages are experimental. It has been tried only in Ch
 - **A decree does just what it says,** and is refused exactly when it would break a limit that's listed below, or has no month or leap month to work on. One that's refused changes nothing. Any other adds one to the count of decrees, or takes one back. Where the charted sky ends, and the reason that's given for a refusal, are only tested.
 - **A festival is kept exactly when all its needs hold on its day.** Otherwise its distance is to the nearest charted day on which they all do, and likewise for each need taken alone. Every festival is judged in every year in which it's held, under its world's sky whatever the calendar, and the world is finished exactly when all are kept. Which days have a given moon, season or market is only tested, against a model, and so is that no year is listed twice.
 - **No keeper can beat the astronomer.** The search finds the fewest decrees that finish a world, if any do. The page reads that number from a list in atlas.stet, so "No keeper could have done it in fewer decrees" also rests on a test, which compares all sixty with the search.
-- **Hints lead to a best calendar.** In a world that can be finished, there's a hint unless the calendar already finishes it in the fewest decrees. A hint is never refused, and always leaves the keeper nearer to such a calendar.
+- **Hints lead to the fewest decrees.** In a world that can be finished, there's a hint unless the calendar already finishes it in the fewest decrees. A hint is never refused, and always leaves the keeper nearer to such a calendar.
 - **Recording a move keeps its calendar exactly,** and touches no other world's record. It's refused, and changes nothing, exactly when the saved calendar isn't the one that the move was made from.
-- **Recording never makes a best result worse.** It becomes the calendar's count of decrees if that calendar finishes the world in fewer than before, and otherwise stays as it was. That no handler records an unfinished calendar as finished, or the reverse, is proved on Stet's experimental model of pages.
+- **A world's best calendar always finishes it,** whatever was saved. Recording a move replaces it exactly when the new calendar finishes the world in fewer decrees, or is the first to finish it. That every handler has a move judged by the world that it's saved under is proved on Stet's experimental model of pages.
+- **Recording never makes a best result worse.** It becomes the calendar's count of decrees if that calendar finishes the world in fewer than before, and otherwise stays as it was. No result is below the world's fewest decrees, and a saved one that isn't below them is never lost. That no honest finish falls below them rests on the test of the list in atlas.stet.
+- **A sound save is read just as it was written.** In a damaged one, each world that has a readable entry gets one, and never another world's. Splitting the damaged text into its entries is only tested.
 
 **Checked at run time:** the search and the hints refuse a world in which a decree could remove a festival's date.
 
@@ -35,6 +37,8 @@ It's written in Stet, whose pages are experimental. It has been tried only in Ch
 - All sixty are still the ones that people have saves for, which are in site/src/golden/worlds.txt. Don't change that file to suit the code.
 - That the buttons and keys make the decrees that they name, and that the page shows the months, verdicts and hints that the rules give. Long games are played beside a plain model, in play.tests.
 - That the page records every move under the right world, changes its records in no other way, and gets them back from the browser's storage.
+- That damage to one entry costs no other world anything, that the desk says so, and that the old text is set aside. That's in salvage.tests.
+- That Best calendar brings back the best calendar, in any tab, and that a refusal suggests an earlier month exactly when one would accept the decree. Both are played beside models.
 - That a tab never saves over a calendar that it hasn't seen, and keeps its Undo until another tab changes that same calendar. That's in tabs.tests. A browser has no lock on its storage, so of two saves within a few milliseconds, one may still be lost.
 - The seals, all else that's drawn, undo, and fitting a phone.
 
@@ -44,7 +48,8 @@ It's written in Stet, whose pages are experimental. It has been tried only in Ch
 - A saved calendar that finishes its world counts as a finish. An older save may have seals and no such calendar. Those seals stay, and the next finish becomes the best calendar even if it's worse.
 - A saved best calendar that doesn't fit or doesn't finish its world counts as none, and so does a result below the world's fewest decrees. Neither gets a message. An edited result that could have been earned is believed.
 - Each world's entry stands or falls alone, and one that can't be read is dropped whole. A last world that can't be read means World 1. Text that isn't JSON, such as a save that's been cut short, starts afresh. In each case the desk says so on opening, until the next save, which sets the old text aside as `progress.unread`.
-- Of two entries under one number, the first is kept, unless only the other has a calendar that fits that world.
+- Of two entries under one number, the first is kept, unless only the other has a calendar that fits that world. So if damage gives one entry another world's number, and its calendar fits there too, it may be taken for that world's.
+- To find saved finishes, Worlds has to make each far world whose calendar could beat its result. That takes about 15 ms for each, or a second if all were left unfinished with enough decrees.
 
 ## Where the brief was silent
 

@@ -32,8 +32,8 @@ MISTAKES = [
      "age={phase.age()}", "age={phase.age() * 0.0 + 0.5}",
      test("game", "draws the moon")),
     ("a worse finish replaces a better one", "progress",
-     "min(decrees, record.best else decrees)", "decrees",
-     test("game", "a worse finish")),
+     "min(shown, stated else shown)", "if stated == 99 { 99 } else { shown }",
+     test("best_calendar", "seals that were saved")),
 
     ("decrees for month 17 are ignored", "calendar",
      "_ = next.enact(decree)", "if decree.month != 17 { _ = next.enact(decree) }",
@@ -75,23 +75,24 @@ MISTAKES = [
      "if @suits(needs, day + distance) and not @suits(needs, day - distance) {",
      proof("sky")),
     ("a result is one better than was earned", "progress",
-     "decrees = calendar.decree_count()", "decrees = calendar.decree_count() - 1",
+     "shown = believed(calendar.decree_count(),", "shown = believed(calendar.decree_count() - 1,",
      proof("progress")),
     ("a finished calendar isn't saved", "progress",
-     "  record.months = calendar.months", "  if not is_finished { record.months = calendar.months }",
+     "  record.months = calendar.months",
+     "  if not is_finished(world, calendar) { record.months = calendar.months }",
      proof("progress")),
     ("saving erases another world's months", "progress",
      "  edit record =",
      "  if edit @records.get(17) is some(other) { other.months = [] }\n  edit record =",
      proof("progress")),
-    ("the calendar before a move earns its result", "game",
-     "is_finished(@world, next))", "is_finished(@world, @calendar))",
+    ("a move is judged by the first world", "game",
+     "(@number, @world, @calendar)", "(@number, world_at(1), @calendar)",
      proof("app")),
     ("a stale calendar is saved over a newer one", "progress",
      "!= seen { return false }", "!= seen and number != 17 { return false }",
      proof("progress")),
     ("the page claims to have seen whatever is saved", "game",
-     "it.note(here, seen, next", "it.note(here, it.calendar(here, seen.custom), next",
+     "this_world, seen, next", "this_world, it.calendar(here, seen.custom), next",
      test("tabs", "no move replaces")),
     ("any other tab's save clears Undo", "game",
      "if @calendar != @last_seen {", "if @calendar != @last_seen or @can_undo {",
@@ -121,6 +122,30 @@ MISTAKES = [
     ("a fourth year's marker is a day late", "markers",
      "F64(date.day - 1)", "F64(date.day - 1 + verdict.occasion.year / 3)",
      test("play", "random moves")),
+    ("a tie replaces the best calendar", "progress",
+     "present.decree_count() < kept", "present.decree_count() <= kept",
+     proof("progress")),
+    ("an older save's finish is lost at the first move", "progress",
+     "  record.keep_finish(number, world)\n  record.months", "  record.months",
+     proof("progress")),
+    ("an unfinished calendar can be the best", "progress",
+     "if is_finished(world, calendar) {", "if is_finished(world, calendar) or months.size == 17 {",
+     proof("progress")),
+    ("a result just below the fewest is believed", "progress",
+     "count >= fewest_at(number)", "count >= fewest_at(number) - 1",
+     proof("progress")),
+    ("the best calendar can't be undone", "game",
+     "  @history.record(@calendar)\n  adopt(best", "  adopt(best",
+     test("best_calendar", "whatever two tabs do")),
+    ("a repeated name in one entry costs them all", "salvage",
+     "allow_duplicates: true", "allow_duplicates: false",
+     test("salvage", "no damage to one entry")),
+    ("a visit saves over damaged text", "game",
+     "  set_damage_aside()\n  @saved.change", "  @saved.change",
+     test("salvage", "no damage to one entry")),
+    ("advice forgets the sky's end", "calendar",
+     "month }) is none { return true }", "month }) is none | some(:past_the_sky) { return true }",
+     test("play", "an earlier month")),
 ]
 
 
