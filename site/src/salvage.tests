@@ -111,3 +111,9 @@ test "a best calendar that doesn't fit or doesn't finish counts as none, with no
   finish_in_three(tab)
   expect tab.is_disabled("Best calendar") and tab.stored(:local, "progress.unread") is none
 }
+
+test "a stray character in one entry costs only its own world" {
+  tab = open_save(`{"last_world":2,"records":[[1,{"best":2}],[3,{"best:4}],[2,{"best":6}]]}`)
+  expect tab.is_visible("World 2") and tab.is_visible(warning)
+  expect seals_of(tab, [1, 2, 3]) == [3, 2, 0]
+}
