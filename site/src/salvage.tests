@@ -117,3 +117,21 @@ test "a stray character in one entry costs only its own world" {
   expect tab.is_visible("World 2") and tab.is_visible(warning)
   expect seals_of(tab, [1, 2, 3]) == [3, 2, 0]
 }
+
+test "no character that's lost or changed in one entry costs another world anything" {
+  set_time_limit(120s)
+  whole = Progress { last_world: 3, records: Map.of([1, 2, 3], number => (number, played(number))) }
+  text = json.encode(whole)
+  victim = each(1, 2, 3)
+  entry = json.encode((victim, whole.records[victim]))
+  start = text.find_bytes(entry) else panic("the entry is missing")
+  for at in start..start + entry.size {
+    for stray in ["", "x", `"`, ",", "[", "]", `{`, "}"] {
+      found = read_save(text[..at] + stray + text[at + 1..]) else Progress {}
+      expect whole.records.all(
+        (number, record) => number == victim or found.records.get(number) == record
+      )
+      expect found.last_world == 3
+    }
+  }
+}
