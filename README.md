@@ -47,7 +47,7 @@ It's written in Stet, whose pages are experimental. It has been tried only in Ch
 - Each world keeps its present calendar, its best result, and its best calendar: of those that have finished it, the one with the fewest decrees, and the first in a tie. Bringing that back is a move like any other.
 - A saved calendar that finishes its world counts as a finish. An older save may have seals and no such calendar. Those seals stay, and the next finish becomes the best calendar even if it's worse.
 - A saved best calendar that doesn't fit or doesn't finish its world counts as none, and so does a result below the world's fewest decrees. Neither gets a message. An edited result that could have been earned is believed.
-- Each world's entry stands or falls alone, and one that can't be read is dropped whole. A last world that can't be read means World 1. Text that isn't JSON, such as a save that's been cut short, starts afresh. In each case the desk says so on opening, until the next save, which sets the old text aside as `progress.unread`.
+- Each world's entry stands or falls alone, and one that can't be read is dropped whole. A last world that can't be read means World 1. Text that isn't a save at all starts afresh. A save that's no longer JSON still counts as one if it has its `"records":[` and its closing `]}`, as the page writes them, so one that's been cut short usually doesn't. In each case the desk says so on opening, until the next save, which sets the old text aside as `progress.unread`.
 - Of two entries under one number, the first is kept, unless only the other has a calendar that fits that world. So if damage gives one entry another world's number, and its calendar fits there too, it may be taken for that world's.
 - To find saved finishes, Worlds has to make each far world whose calendar could beat its result. That takes about 15 ms for each, or a second if all were left unfinished with enough decrees.
 

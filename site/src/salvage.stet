@@ -7,20 +7,49 @@ import ./progress { Progress, Record }
 // A repeated name or a deep nest is the fault of the entry that it's in, and not of the whole text.
 const lenient = json.Options { allow_duplicates: true, keep_deeper_raw: true }
 
+// The texts of a save's parts, each of which is read alone.
+data Parts { last_world: Text, entries: List<Text> }
+
 pub fn is_damaged(text: Str) -> Bool { json.try_decode<Progress>(text) is none }
 
-// Returns none for text that isn't JSON.
+// Returns none for text that isn't a save at all.
 pub fn read_save(text: Str) -> Progress? {
   // A sound save is read just as it was written.
   claim if json.try_decode<Progress>(text) is some(whole) { result == whole }
 
   if json.try_decode<Progress>(text) is some(whole) { return whole }
-  save = json.parse_with(text, lenient) catch _ { return none }
-  entries = (save.at("records").as_list() else json.no_items).map(entry => entry.json())
+  parts = try (parts_of_json(text) else parts_of_broken_json(text))
   Progress {
-    last_world: json.try_decode<WorldNumber>(save.at("last_world").json()) else 1,
-    records: gather(entries.filter_map(entry => json.try_decode<(Int, Record)>(entry))),
+    last_world: json.try_decode<WorldNumber>(parts.last_world) else 1,
+    records: gather(parts.entries.filter_map(entry => json.try_decode<(Int, Record)>(entry))),
   }
+}
+
+fn parts_of_json(text: Str) -> Parts? {
+  save = json.parse_with(text, lenient) catch _ { return none }
+  entries = save.at("records").as_list() else json.no_items
+  Parts { last_world: save.at("last_world").json(), entries: entries.map(entry => entry.json()) }
+}
+
+// One stray character spoils the whole text as JSON, so this goes by how the page writes a save.
+fn parts_of_broken_json(text: Str) -> Parts? {
+  (head, some(rest)) = text.cut_text(`"records":[`) else return none
+  entries = split_entries(try rest.strip_suffix("]}"))
+  Parts { last_world: head.cut(',').0.strip_prefix(`{"last_world":`) else "", entries }
+}
+
+// Only an entry opens with a bracket and a digit. The count of brackets starts afresh there, so a
+// broken entry can't swallow the next.
+fn split_entries(text: Str) -> List<Text> {
+  var entries = List<Text>(), start: Int? = none, depth = 0
+  for at, byte in text.bytes {
+    if byte == '[' and text.bytes.get(at + 1) is some('0'..='9') { (start, depth) = (at, 0) }
+    if byte == '[' { depth += 1 }
+    if byte == ']' { depth -= 1 }
+    if depth == 0 and start.take() is some(from) { entries.push(text[from..=at]) }
+  }
+
+  entries
 }
 
 // Damage to an entry's number can make it a second one for some world. The first is then kept,
