@@ -26,7 +26,7 @@ It's written in Stet, whose pages are experimental. It has been tried only in Ch
 - **Recording a move keeps its calendar exactly,** and touches no other world's record. It's refused, and changes nothing, exactly when the saved calendar isn't the one that the move was made from.
 - **A world's best calendar always finishes it,** whatever was saved. Recording a move replaces it exactly when the new calendar finishes the world in fewer decrees, or is the first to finish it. That every handler has a move judged by the world that it's saved under is proved on Stet's experimental model of pages.
 - **Recording never makes a best result worse.** It becomes the calendar's count of decrees if that calendar finishes the world in fewer than before, and otherwise stays as it was. No result is below the world's fewest decrees, and a saved one that isn't below them is never lost. That no honest finish falls below them rests on the test of the list in atlas.stet.
-- **A sound save is read just as it was written.** In a damaged one, each world that has a readable entry gets one, and never another world's. Splitting the damaged text into its entries is only tested.
+- **A sound save is read just as it was written.** In a damaged one, each world that has a readable entry gets one, and only one that bears its number. Splitting the damaged text into its entries is only tested.
 
 **Checked at run time:** the search and the hints refuse a world in which a decree could remove a festival's date.
 
