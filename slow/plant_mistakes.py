@@ -139,7 +139,7 @@ MISTAKES = [
      test("best_calendar", "whatever two tabs do")),
     ("a repeated name in one entry costs them all", "salvage",
      "allow_duplicates: true", "allow_duplicates: false",
-     test("salvage", "no damage to one entry")),
+     test("salvage", "laid out by hand")),
     ("a visit saves over damaged text", "game",
      "  set_damage_aside()\n  @saved.change", "  @saved.change",
      test("salvage", "no damage to one entry")),

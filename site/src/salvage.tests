@@ -135,3 +135,10 @@ test "no character that's lost or changed in one entry costs another world anyth
     }
   }
 }
+
+test "a save that's been laid out by hand is salvaged too" {
+  tab = open_save(
+    `{ "records": [ [3, {"best": 4, "best": 5}], [1, {"best": 2}] ], "last_world": 2 }`
+  )
+  expect tab.is_visible("World 2") and tab.is_visible(warning) and seals_of(tab, [1, 3]) == [3, 0]
+}
