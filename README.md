@@ -13,6 +13,15 @@ There are sixty worlds: six that teach the game, and the rest made from their nu
 
 It's written in Stet, whose pages are experimental. It has been tried only in Chromium.
 
+## Pins, reach and dead ends
+
+- **Pin**, or the key P, pins the watched festival to its day, in that year alone. Only a kept festival can be pinned, and a pin costs no decree and no seal.
+- The months before a pinned festival's own are **fixed**, and look baked. They can still be chosen, but any decree in one is refused, ahead of any other reason, in the name of the earliest pinned festival that it would move.
+- Pinning and unpinning are moves, which are saved, shared by tabs, undone and redone. **Start over** and **Best calendar** pull every pin, and one Undo brings back both calendar and pins.
+- A gold day is **within reach** if some run of decrees, none refused, would put the watched festival on it with the pins left in. That may upset unpinned festivals, or need later months shortened to fit the charted sky. Those days are bright, and the others faint and dashed. The desk gives the nearest on each side, leaving out the festival's own.
+- While there's a pin, a line by the tally gives the fewest decrees, in all, of any finish that leaves the fixed months alone. If there's none, that's a **dead end**, and the line names the earliest pinned festival whose pin alone would rule out every finish.
+- Hints lead to the world's fewest decrees, whatever is pinned. If the pins allow that, a hint is a decree that they permit. If not, it's to unpin the latest pinned festival, which becomes the watched one.
+
 ## The rules that it keeps
 
 **Proved,** for every world, calendar and decree, of calls that don't panic:
@@ -44,9 +53,10 @@ It's written in Stet, whose pages are experimental. It has been tried only in Ch
 
 ## What's saved
 
-- Each world keeps its present calendar, its best result, and its best calendar: of those that have finished it, the one with the fewest decrees, and the first in a tie. Bringing that back is a move like any other.
+- Each world keeps its present calendar and pins, its best result, and its best calendar: of those that have finished it, the one with the fewest decrees, and the first in a tie. Bringing that back is a move like any other.
 - A saved calendar that finishes its world counts as a finish. An older save may have seals and no such calendar. Those seals stay, and the next finish becomes the best calendar even if it's worse.
 - A saved best calendar that doesn't fit or doesn't finish its world counts as none, and so does a result below the world's fewest decrees. Neither gets a message. An edited result that could have been earned is believed.
+- An older save has no pins. A saved pin on anything but a kept festival counts as none, with no message.
 - Each world's entry stands or falls alone, and one that can't be read is dropped whole. A last world that can't be read means World 1. Text that isn't a save at all starts afresh. A save that's no longer JSON still counts as one if it has its `"records":[` and its closing `]}`, as the page writes them, so one that's been cut short usually doesn't. In each case the desk says so on opening, until the next save, which sets the old text aside as `progress.unread`.
 - Of two entries under one number, the first is kept, unless only the other has a calendar that fits that world. So if damage gives one entry another world's number, and its calendar fits there too, it may be taken for that world's.
 - To find saved finishes, Worlds has to make each far world whose calendar could beat its result. That takes about 15 ms for each, or a second if all were left unfinished with enough decrees.
@@ -58,7 +68,7 @@ It's written in Stet, whose pages are experimental. It has been tried only in Ch
 - The sky is charted for one season past the last year, and no decree may push the calendar beyond that. World 41 would take 11 decrees without that limit, and takes 12 with it.
 - A phase of the moon belongs to the one day during which the moon reaches it.
 - "2 days early" points to the nearest day that would do, and to the later one in a tie. That isn't always the cheapest day to aim for, or one that decrees can reach, and the Rules say that another will do.
-- Tabs share their calendars. A move in a tab that has missed a change to its calendar isn't made, and the tab shows the newer one and says why.
+- Tabs share their calendars and pins. A move in a tab that has missed a change to either isn't made, and the tab shows the newer one and says why.
 
 ## The code
 
