@@ -1,0 +1,100 @@
+// A pin holds a kept festival on its day, by fixing all the months before its own.
+import ./calendar { Calendar, Decree, Refusal, most_change }
+import ./sky { Sky }
+import ./verdict { keeps }
+import ./world { Occasion }
+
+// What a move changes: the keeper's calendar, and the festivals that are pinned on it.
+pub type Position {
+  pub readonly sky: Sky,
+  pub readonly calendar: Calendar,
+  pub readonly pins: List<Occasion>,
+}
+  // A pinned festival is always kept.
+  claim every pin in @pins { keeps(@sky, @calendar, pin) and is_firm(@calendar, pin) }
+
+// Why a decree is refused.
+pub type Obstacle = pin(Occasion) | limit(Refusal)
+
+// No decree in the festival's own month can take away its date.
+pub fn is_firm(calendar: Calendar, occasion: Occasion) -> Bool {
+  0 <= occasion.date.month < calendar.months.size
+    and not occasion.date.is_leap
+    and 1 <= occasion.date.day <= calendar.custom.month_days - most_change
+}
+
+pub fn Position.new(sky: Sky, calendar: Calendar) -> Position {
+  claim result.sky == sky and result.calendar == calendar and result.pins.is_empty()
+
+  Position { sky, calendar, pins: [] }
+}
+
+// Returns false, and changes nothing, if the festival isn't kept.
+pub fn Position.pin(edit self, occasion: Occasion) -> Bool {
+  require is_firm(@calendar, occasion)
+  claim result == keeps(@sky, @calendar, occasion)
+  claim @sky == old @sky and @calendar == old @calendar
+  claim every other: Occasion {
+    @pins.has(other) == ((old @pins).has(other) or (result and other == occasion))
+  }
+
+  day = @calendar.day_of(occasion.date) else panic("a firm date is missing from the calendar")
+  if not @sky.suits(occasion.needs, day) { return false }
+  if not @pins.has(occasion) { @pins.push(occasion) }
+  true
+}
+
+pub fn Position.unpin(edit self, occasion: Occasion) {
+  claim @sky == old @sky and @calendar == old @calendar
+  claim every other: Occasion {
+    @pins.has(other) == ((old @pins).has(other) and other != occasion)
+  }
+
+  @pins.retain(pin => pin != occasion)
+}
+
+pub fn Position.latest_pin(self) -> Occasion? { @pins.max_by(pin => pin.date.month) }
+
+// How many months are fixed, counting from the first.
+pub fn Position.fixed_count(self) -> Int {
+  claim 0 <= result <= @calendar.months.size
+  claim every month in 0..@calendar.months.size {
+    (month < result) == (any pin in @pins { month < pin.date.month })
+  }
+
+  if @latest_pin() is some(pin) { pin.date.month } else { 0 }
+}
+
+pub fn Position.obstacle(self, decree: Decree) -> Obstacle? {
+  // Pins refuse every decree in a fixed month, and no other.
+  claim (result is none) == (decree.month >= @fixed_count() and @calendar.refusal(decree) is none)
+
+  // A pin comes ahead of any other reason, and it's the earliest that would move.
+  claim every moved in @pins {
+    if decree.month < moved.date.month {
+      result is some(:pin(named))
+        and @pins.has(named)
+        and decree.month < named.date.month <= moved.date.month
+    }
+  }
+
+  moved = @pins.filter(pin => decree.month < pin.date.month)
+  if moved.min_by(pin => pin.date.month) is some(pin) { return :pin(pin) }
+  :limit(try @calendar.refusal(decree))
+}
+
+// The position as it would be after a decree. One that's refused changes nothing.
+pub fn Position.after(self, decree: Decree) -> Position {
+  claim result.sky == @sky and result.pins == @pins
+  claim result.calendar
+    == (if @obstacle(decree) is none { @calendar.after(decree) } else { @calendar })
+
+  // No decree takes a pinned festival off its day.
+  claim every pin in @pins {
+    result.calendar.day_of(pin.date) == @calendar.day_of(pin.date)
+  }
+
+  var next = self
+  if @obstacle(decree) is none { _ = next.calendar.enact(decree) }
+  next
+}
