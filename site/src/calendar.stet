@@ -169,15 +169,6 @@ pub fn Calendar.refusal(self, decree: Decree) -> Refusal? {
   }
 }
 
-// Whether some month before the decree's own would accept the same act.
-pub fn Calendar.accepts_earlier(self, decree: Decree) -> Bool {
-  for month in 0..decree.month {
-    if @refusal(Decree { ..decree, month }) is none { return true }
-  }
-
-  false
-}
-
 // Returns false, and changes nothing, if the decree is refused.
 pub fn Calendar.enact(edit self, decree: Decree) -> Bool {
   claim result == ((old self).refusal(decree) is none)

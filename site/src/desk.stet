@@ -38,6 +38,7 @@ pub view Desk() {
       <ActButton act={:lengthen}/>
       <ActButton act={if month.has_leap() { :strike_leap } else { :insert_leap }}/>
     </div>
+    <Watched/>
     <p class="news" role="status">
       if game.news.is_empty() {
         "Pick a month on the spiral and change it. Every festival after it will slide."
@@ -61,7 +62,7 @@ view ActButton(act: Act) {
 
   <button
     class="plain act"
-    class.refused={game.calendar.refusal(Decree { act, month: game.month }) is not none}
+    class.refused={game.position.obstacle(Decree { act, month: game.month }) is not none}
     aria-label={act_label(act)}
     on.click={game.proclaim(act)}
   >
@@ -70,6 +71,24 @@ view ActButton(act: Act) {
       if slide < 0 { "−" } else { "+" } {words.days(slide.abs())}
     </small>
   </button>
+}
+
+// The festival that the keeper is looking at. Like a decree, a refused pin can still be pressed.
+view Watched() {
+  verdict = game.verdicts.get(game.watched) else return
+  is_pinned = game.position.pins.has(verdict.occasion)
+
+  <div class="watched">
+    <p><b>{words.occasion_title(verdict.occasion)}</b></p>
+    <button
+      class="plain act pin"
+      class.refused={not verdict.is_kept()}
+      on.click={game.toggle_pin()}
+    >
+      <Icon name={if is_pinned { icons.pin_off } else { icons.pin }}/>
+      if is_pinned { "Unpin" } else { "Pin" }
+    </button>
+  </div>
 }
 
 pub view Tools() {
@@ -82,7 +101,7 @@ pub view Tools() {
     </button>
     <button
       class="ghost small"
-      disabled={game.calendar.decree_count() == 0}
+      disabled={game.calendar.decree_count() == 0 and game.position.pins.is_empty()}
       on.click={game.start_over()}
     >
       <Icon name={icons.eraser}/>"Start over"

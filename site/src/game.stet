@@ -4,6 +4,7 @@ import extra/undo { History }
 import ./astronomer
 import ./atlas { WorldNumber, fewest_at, world_at }
 import ./calendar as calendars { Act, Calendar, Decree }
+import ./pins { Position }
 import ./progress as saving { Progress }
 import ./salvage { is_damaged, read_save }
 import ./verdict { is_finished, judge_all }
@@ -30,7 +31,7 @@ pub var news = if damaged_text() is none {
   "Some of your saved progress couldn’t be read."
 }
 
-var history = History<Calendar>.new()
+var history = History<Position>.new()
 
 // The world and its sky follow from the number alone, so no decree can change them.
 pub live world = world_at(@number)
@@ -40,7 +41,8 @@ pub live fewest = fewest_at(@number)
 // Every page test checks this after each of its steps.
 tested claim @sky == @world.sky()
 
-pub live calendar = @progress.calendar(@number, @world.custom())
+pub live position = @progress.position(@number, @world)
+pub live calendar = @position.calendar
 pub live best_calendar = @progress.best_calendar(@number, @world)
 pub live verdicts = judge_all(@world, @calendar)
 pub live kept_count = @verdicts.count(verdict => verdict.is_kept())
@@ -49,8 +51,8 @@ pub live seals = astronomer.seals(@calendar.decree_count(), @fewest)
 pub live can_undo = @history.can_undo()
 pub live can_redo = @history.can_redo()
 
-// The calendar that the history leads back from.
-var last_seen: Calendar = @calendar
+// The position that the history leads back from.
+var last_seen: Position = @position
 
 pub fn visit(destination: WorldNumber) {
   if destination == @number { return }
@@ -74,13 +76,13 @@ fn set_damage_aside() {
 
 // All the worlds are saved together, so another tab's save may have left this one as it was.
 fn hear_other_tab() {
-  if @calendar != @last_seen { forget_moves() }
+  if @position != @last_seen { forget_moves() }
 }
 
 // Otherwise Undo would bring in another world's calendar, or erase another tab's work.
 fn forget_moves() {
   @history.clear()
-  @last_seen = @calendar
+  @last_seen = @position
   @news = ""
 }
 
@@ -96,17 +98,35 @@ pub fn watch(index: Int) {
 
 pub fn proclaim(act: Act) {
   decree = Decree { act, month: @month }
-  if @calendar.refusal(decree) is some(refusal) {
-    @news = words.refusal_report(@calendar, decree, refusal)
+  if @position.obstacle(decree) is some(obstacle) {
+    @news = words.refusal_report(@position, decree, obstacle)
     return
   }
 
-  @history.record(@calendar)
-  adopt(@calendar.after(decree), words.slide_report(@calendar.custom.slide(act)))
+  @history.record(@position)
+  adopt(@position.after(decree), words.slide_report(@calendar.custom.slide(act)))
 }
 
 pub fn toggle_leap() {
   proclaim(if @calendar.months[@month].has_leap() { :strike_leap } else { :insert_leap })
+}
+
+pub fn toggle_pin() {
+  occasion = @verdicts[@watched].occasion
+  was_pinned = @position.pins.has(occasion)
+  var next = copy @position
+  if was_pinned {
+    next.unpin(occasion)
+  } else if not next.pin(occasion) {
+    @news = "Only a kept festival can be pinned."
+    return
+  }
+
+  @history.record(@position)
+  adopt(
+    next,
+    "{words.occasion_title(occasion)} is {if was_pinned { "unpinned" } else { "pinned" }}.",
+  )
 }
 
 pub fn ask_astronomer() {
@@ -119,34 +139,40 @@ pub fn ask_astronomer() {
 }
 
 pub fn undo_move() {
-  var earlier = copy @calendar
+  var earlier = copy @position
   if @history.undo(edit earlier) { adopt(earlier, "Undone.") }
 }
 
 pub fn redo_move() {
-  var later = copy @calendar
+  var later = copy @position
   if @history.redo(edit later) { adopt(later, "Done again.") }
 }
 
 pub fn start_over() {
-  @history.record(@calendar)
-  adopt(Calendar(@calendar.custom), "Every decree is repealed.")
+  replace_calendar(Calendar(@calendar.custom), "Every decree is repealed.")
 }
 
 pub fn restore_best() {
   best = @best_calendar else return
-  @history.record(@calendar)
-  adopt(best, "Your best calendar is restored.")
+  replace_calendar(best, "Your best calendar is restored.")
 }
 
-fn adopt(next: Calendar, headline: Str) {
-  @news = headline + words.outcome(@verdicts, judge_all(@world, next))
-  (here, this_world, seen) = (@number, @world, @calendar)
+// This pulls every pin, in the same move.
+fn replace_calendar(next: Calendar, headline: Str) {
+  pulled = if @position.pins.is_empty() { "" } else { " Every pin is pulled." }
+  @history.record(@position)
+  adopt(Position(@sky, next), headline + pulled)
+}
+
+fn adopt(next: Position, headline: Str) {
+  @news = headline + words.outcome(@verdicts, judge_all(@world, next.calendar))
+  (here, this_world, seen) = (@number, @world, @position)
   set_damage_aside()
 
   // If this tab has missed a save, it hears of that during the change.
   if @saved.change(it => it.note(here, this_world, seen, next)) {
-    @last_seen = next
+    // This is `next`, with its pins in the order in which they're always read.
+    @last_seen = @position
   } else {
     @news = "Another tab has changed this calendar, so your move wasn’t made."
   }

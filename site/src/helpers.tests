@@ -64,3 +64,13 @@ pub fn seals_of(tab: BrowserTab, numbers: [Int]) -> List<Int> {
   tab.click("Close")
   seals
 }
+
+pub fn news(tab: BrowserTab) -> Text { tab.texts(css(".news")).join("") }
+
+// Picks a festival by its card, whatever its standing.
+pub fn watch(tab: BrowserTab, title: Str) { tab.click(css(".year[aria-label^='{title}:']")) }
+
+pub fn pin(tab: BrowserTab, title: Str) {
+  watch(tab, title)
+  tab.click("Pin")
+}

@@ -83,6 +83,15 @@ pub fn Position.obstacle(self, decree: Decree) -> Obstacle? {
   :limit(try @calendar.refusal(decree))
 }
 
+// Whether some month before the decree's own would accept the same act.
+pub fn Position.accepts_earlier(self, decree: Decree) -> Bool {
+  for month in 0..decree.month {
+    if @obstacle(Decree { ..decree, month }) is none { return true }
+  }
+
+  false
+}
+
 // The position as it would be after a decree. One that's refused changes nothing.
 pub fn Position.after(self, decree: Decree) -> Position {
   claim result.sky == @sky and result.pins == @pins

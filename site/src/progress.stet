@@ -1,10 +1,17 @@
-// What's saved in the browser: for each world, the keeper's calendar, best calendar and best
-// result.
+// What's saved in the browser: for each world, the keeper's calendar and pins, best calendar and
+// best result.
 import json { Json }
 import ./atlas { WorldNumber, custom_at, fewest_at, world_at }
 import ./calendar { Calendar, Custom, Month }
-import ./verdict { finishes, is_finished }
-import ./world { World }
+import ./pins { Position }
+import ./verdict { finishes, is_finished, keeps }
+import ./world { Occasion, World }
+
+// The feast is plain text, so that an unknown one doesn't make its world's entry unreadable. A pin
+// mustn't be saved as a bare number, since salvage takes a bracket and a digit for a new entry.
+pub data Pin is Json { feast: Text, year: Int }
+
+fn pin_on(occasion: Occasion) -> Pin { Pin { feast: occasion.feast.name, year: occasion.year } }
 
 // `best` is the fewest decrees with which the keeper has finished the world. Older saves have no
 // `best_months`, so it may be a better result than the best calendar's.
@@ -12,6 +19,7 @@ pub data Record is Json {
   months: List<Month> = [],
   best: Int? = none,
   best_months: List<Month> = [],
+  pins: List<Pin> = [],
 }
 
 pub data Progress is Json { last_world: WorldNumber = 1, records: Map<Int, Record> = Map() }
@@ -24,6 +32,27 @@ pub fn Progress.calendar(self, number: Int, custom: Custom) -> Calendar {
 
   record = @records.get(number) else return Calendar(custom)
   Calendar.with_months(custom, record.months) else Calendar(custom)
+}
+
+pub fn Progress.position(self, number: Int, world: World) -> Position {
+  claim result.sky == world.sky() and result.calendar == @calendar(number, world.custom())
+
+  // A saved pin counts exactly when it's on one of the world's festivals, and that one is kept.
+  claim every occasion: Occasion {
+    result.pins.has(occasion)
+      == (world.occasions().has(occasion)
+        and keeps(result.sky, result.calendar, occasion)
+        and @records.get(number) is some(saved)
+        and saved.pins.has(pin_on(occasion)))
+  }
+
+  var position = Position(world.sky(), @calendar(number, world.custom()))
+  record = @records.get(number) else return position
+  for occasion in world.occasions() {
+    if record.pins.has(pin_on(occasion)) { _ = position.pin(occasion) }
+  }
+
+  position
 }
 
 // The calendar with these months, if it fits the world and finishes it.
@@ -118,21 +147,23 @@ spec fn takes_at_least(world: World, decrees: Int) -> Bool {
   }
 }
 
-// Records the calendar that the keeper has made from `seen`. Returns false if `seen` is stale.
+// Records the position that the keeper has made from `seen`. Returns false if `seen` is stale.
 pub fn Progress.note(
   edit self,
   number: WorldNumber,
   world: World,
-  seen: Calendar,
-  calendar: Calendar,
+  seen: Position,
+  next: Position,
 ) -> Bool {
-  require calendar.custom == world.custom()
+  require next.sky == world.sky() and next.calendar.custom == world.custom()
 
+  spec calendar = next.calendar
   spec is_finish = finishes(world, calendar)
   spec earlier_result = (old self).result_in(number, world)
 
-  // A calendar that the keeper hasn't seen is never replaced, and nothing else stops a move.
-  claim result == ((old self).calendar(number, seen.custom) == seen)
+  // A calendar or pins that the keeper hasn't seen are never replaced, and nothing else stops a
+  // move.
+  claim result == ((old self).position(number, world) == seen)
   claim result or identical(self, old self)
 
   // Playing on never loses a result or makes it worse, and only a finished calendar earns one.
@@ -170,10 +201,22 @@ pub fn Progress.note(
 
   claim @last_world == old @last_world
 
-  if @calendar(number, seen.custom) != seen { return false }
+  // The same festivals come back pinned, going by their feast and year.
+  claim if result {
+    every occasion in world.occasions() {
+      is_pinned = @position(number, world).pins.has(occasion)
+      (if next.pins.has(occasion) { is_pinned })
+        and (if is_pinned {
+          any pin in next.pins { pin_on(pin) == pin_on(occasion) }
+        })
+    }
+  }
+
+  if @position(number, world) != seen { return false }
   edit record = @records.get_or_insert(number, Record {})
   record.keep_finish(number, world)
-  record.months = calendar.months
+  record.months = next.calendar.months
+  record.pins = next.pins.map(pin_on)
   record.keep_finish(number, world)
   true
 }

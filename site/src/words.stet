@@ -1,5 +1,6 @@
 // How the page names months, dates and distances.
-import ./calendar { Calendar, Decree, Refusal }
+import ./calendar { Decree, Refusal }
+import ./pins { Obstacle, Position }
 import ./sky { Need }
 import ./verdict { Verdict }
 import ./world { Occasion, World }
@@ -32,9 +33,14 @@ table refusal_reason(refusal: Refusal) -> Str {
   :past_the_sky  => "That would run the calendar off the end of the charted sky."
 }
 
-pub fn refusal_report(calendar: Calendar, decree: Decree, refusal: Refusal) -> Text {
-  has_advice = refusal is :too_long | :too_short and calendar.accepts_earlier(decree)
-  refusal_reason(refusal) + (if has_advice { " Try an earlier one." } else { "" })
+pub fn refusal_report(position: Position, decree: Decree, obstacle: Obstacle) -> Text {
+  match obstacle {
+    :pin(occasion) => "That would move {occasion_title(occasion)}, which is pinned."
+    :limit(refusal) => {
+      has_advice = refusal is :too_long | :too_short and position.accepts_earlier(decree)
+      refusal_reason(refusal) + (if has_advice { " Try an earlier one." } else { "" })
+    }
+  }
 }
 
 pub fn days(count: Int) -> Text { count.with_noun("day", "days") }

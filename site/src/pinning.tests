@@ -1,0 +1,161 @@
+// Pins, as the keeper meets them on the page.
+import test_tabs { BrowserTab, css, open_tab }
+import ./helpers {
+  choose_month, decrees, news, open_save, pin, press_keys, seals_of, travel, watch,
+}
+
+with test_tabs
+
+const first = "Night of Lanterns I"
+const second = "Night of Lanterns II"
+
+fn is_pinned(tab: BrowserTab, title: Str) -> Bool {
+  watch(tab, title)
+  expect tab.is_visible("Pin") != tab.is_visible("Unpin")
+  tab.is_visible("Unpin")
+}
+
+fn refusal(title: Str) -> Text { "That would move {title}, which is pinned." }
+
+test "only a kept festival can be pinned, and a refused pin isn't a step to undo" {
+  tab = open_tab("/")
+  expect tab.texts(css(".watched b")) == [first]
+  if each(true, false) { tab.click("Pin") } else { tab.press("p") }
+  expect news(tab) == "Only a kept festival can be pinned."
+  expect not is_pinned(tab, first) and tab.is_disabled("Undo")
+}
+
+test "a pin holds one year's festival, refuses the months before it, and costs nothing" {
+  tab = open_tab("/")
+  press_keys(tab, "wp")
+  expect news(tab) == "Night of Lanterns I is pinned." and decrees(tab) == "1 decree"
+  expect not is_pinned(tab, second) and is_pinned(tab, first)
+  for button in ["Lengthen", "Shorten", "Leap month"] {
+    tab.click(button)
+    expect news(tab) == refusal(first) and tab.texts(css(".desk h3")) == ["Thaw I 11 days"]
+  }
+
+  expect tab.count(css(".acts .refused")) == 3
+  for button in ["Later month", "Shorten", "Receive your tablet"] { tab.click(button) }
+  expect tab.count(css(".stamp")) == 3
+}
+
+test "a pin comes ahead of any other reason, and a fixed month is never suggested" {
+  tab = open_tab("/")
+  press_keys(tab, "wpdwww")
+  expect news(tab) == "A month can gain only two days."
+  tab.click("Leap month")
+  expect decrees(tab) == "4 decrees" and tab.is_visible("Receive your tablet")
+  pin(tab, second)
+  choose_month(tab, 1)
+  for button in ["Strike leap", "Lengthen"] {
+    tab.click(button)
+    expect news(tab) == refusal(second)
+  }
+
+  press_keys(tab, "as")
+  expect news(tab) == refusal(first) and decrees(tab) == "4 decrees"
+}
+
+test "pinning and unpinning are saved with their world, and can be undone and redone" {
+  tab = open_tab("/")
+  pin(tab, second)
+  tab.click("Unpin")
+  expect news(tab) == "Night of Lanterns II is unpinned."
+  for (button, expected) in [("Undo", true), ("Undo", false), ("Redo", true)] {
+    tab.click(button)
+    expect is_pinned(tab, second) == expected
+  }
+
+  travel(tab, 2)
+  expect tab.is_disabled("Start over")
+  tab.reload()
+  travel(tab, 1)
+  expect is_pinned(tab, second) and decrees(tab) == "0 decrees"
+}
+
+test "a pin alone enables Start over, which pulls it" {
+  tab = open_tab("/")
+  pin(tab, second)
+  tab.click("Start over")
+  expect news(tab) == "Every decree is repealed. Every pin is pulled."
+  expect not is_pinned(tab, second) and tab.is_disabled("Start over")
+  tab.click("Undo")
+  expect is_pinned(tab, second)
+}
+
+test "Best calendar pulls every pin, and one Undo brings back both calendar and pins" {
+  tab = open_tab("/")
+  press_keys(tab, "wdsdddds")
+  for title in [first, second] { pin(tab, title) }
+  tab.click("Best calendar")
+  expect decrees(tab) == "2 decrees" and not is_pinned(tab, first) and not is_pinned(tab, second)
+  tab.click("Undo")
+  expect decrees(tab) == "3 decrees" and is_pinned(tab, first) and is_pinned(tab, second)
+}
+
+test "tabs share pins, and only a change to this world's costs a tab its Undo" {
+  (tab, other) = (open_tab("/"), open_tab("/"))
+  press_keys(tab, "wds")
+  for title in [second, first] { pin(tab, title) }
+  expect is_pinned(other, second) and is_pinned(other, first)
+  travel(other, 2)
+  other.click("Lengthen")
+  travel(other, 1)
+  expect tab.is_enabled("Undo")
+  other.click("Unpin")
+  expect tab.is_disabled("Undo") and not is_pinned(tab, first) and is_pinned(tab, second)
+}
+
+test "no move is made in a tab that has missed a pin, or the pulling of one" {
+  button = each("Lengthen", "Pin", "Start over", "Best calendar", "Undo", "Redo")
+  (tab, was_pinned) = (open_tab("/"), each(false, true))
+  press_keys(tab, if was_pinned { "wpdsdddds" } else { "wdsdddds" })
+  for step in ["Shorten", "Undo"] { tab.click(step) }
+  watch(tab, second)
+  (bare, pinned) = (`"pins":[]`, `"pins":[{"feast":"lanterns","year":0}]`)
+  ours = tab.stored(:local, "progress") else panic("nothing is saved")
+  theirs = if was_pinned { ours.replace(pinned, bare) } else { ours.replace(bare, pinned) }
+  tab.store(:local, "progress", theirs, is_heard: false)
+  tab.click(button)
+  expect news(tab) == "Another tab has changed this calendar, so your move wasn’t made."
+  expect tab.stored(:local, "progress") == theirs and tab.is_disabled("Undo")
+  expect is_pinned(tab, first) != was_pinned and not is_pinned(tab, second)
+}
+
+fn open_with_pins(pins: Str) -> BrowserTab {
+  open_save(`{"records":[[1,{"best":2,"pins":[` + pins + "]}]]}")
+}
+
+test "a saved pin on anything but a kept festival counts as none, with no message" {
+  stray = each(
+    `{"feast":"lanterns","year":0}`,
+    `{"feast":"lanterns","year":2}`,
+    `{"feast":"lanterns","year":-1}`,
+    `{"feast":"wool","year":1}`,
+    `{"feast":"picnic","year":1}`,
+  )
+  tab = open_with_pins(stray)
+  expect news(tab).starts_with("Pick a month") and tab.is_disabled("Start over")
+
+  // Nor does it come to life once its festival is kept.
+  tab.click("Lengthen")
+  expect not is_pinned(tab, first) and seals_of(tab, [1]) == [3]
+}
+
+test "a pin that's saved twice is pulled at once, and a stray one beside it does no harm" {
+  twice = `,{"feast":"lanterns","year":1}`.repeat(2)
+  tab = open_with_pins(`{"feast":"picnic","year":0}` + twice)
+  expect is_pinned(tab, second)
+  tab.click("Unpin")
+  expect tab.is_disabled("Start over")
+}
+
+test "pins outlast a stray character in another world's entry" {
+  tab = open_tab("/")
+  pin(tab, second)
+  sound = tab.stored(:local, "progress") else panic("nothing is saved")
+  tab.store(:local, "progress", sound.replace(`"records":[`, `"records":[[3,{"best:4}],`))
+  tab.reload()
+  expect news(tab).starts_with("Some of your saved") and is_pinned(tab, second)
+}
