@@ -26,6 +26,8 @@ h3 small { color: var(--faint); font-size: 0.9rem; font-style: italic }
 .year b { margin-right: 0.15rem; color: var(--moonlight); font-family: var(--font-heading) }
 .year:hover { border-color: var(--faint) }
 .year.kept { background: #86e0ae22; color: var(--kept) }
+.year.pinned { background: #86e0ae44; color: var(--moonlight) }
+.pinned .standing :global(svg) { width: 1.1em; height: 1.1em; margin-left: 0.2em; fill: currentColor; vertical-align: -0.2em }
 .year[aria-pressed="true"] { border-color: var(--gold); box-shadow: 0 0 0 1px var(--gold) }
 
 @media (max-width: 30rem) {

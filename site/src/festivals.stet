@@ -47,16 +47,21 @@ view Card(festival: Festival) {
 }
 
 view Year(index: Int, verdict: Verdict) {
+  is_pinned = game.position.pins.has(verdict.occasion)
+  standing = words.how_far_off(verdict.gap)
+
   <button
     class="plain year"
     class.kept={verdict.is_kept()}
-    aria-label="{words.occasion_title(verdict.occasion)}: {words.how_far_off(verdict.gap)}"
+    class.pinned={is_pinned}
+    aria-label="{words.occasion_title(verdict.occasion)}: {standing}{words.pin_note(is_pinned)}"
     aria-pressed={index == game.watched}
     on.click={game.watch(index)}
   >
     <span class="standing">
       <b>{words.year_numeral(verdict.occasion.year)}</b>
-      " {words.how_far_off(verdict.gap)}"
+      " {standing}"
+      if is_pinned { <Icon name={icons.pin}/> }
     </span>
     if verdict.occasion.needs.size > 1 { <EachNeed verdict={verdict}/> }
   </button>

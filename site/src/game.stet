@@ -43,6 +43,7 @@ tested claim @sky == @world.sky()
 
 pub live position = @progress.position(@number, @world)
 pub live calendar = @position.calendar
+pub live fixed_count = @position.fixed_count()
 pub live best_calendar = @progress.best_calendar(@number, @world)
 pub live verdicts = judge_all(@world, @calendar)
 pub live kept_count = @verdicts.count(verdict => verdict.is_kept())

@@ -8,4 +8,6 @@
 .kept .token { fill: var(--kept); stroke: var(--night) }
 .marker:hover .token, .marker[aria-pressed="true"] .token { stroke: white; stroke-width: 3 }
 .gap { fill: var(--tone); stroke: var(--night); stroke-width: 1.5 }
+.pinhead > circle { fill: var(--moonlight); stroke: var(--night); stroke-width: 1.5 }
+.pinhead :global(svg) { fill: currentColor }
 .marker text { fill: var(--night); font: 700 13px var(--font-sans) }

@@ -1,4 +1,5 @@
 // The festivals on the spiral. Each rides on its month, and frames the day of the sky that it's on.
+import icons { Icon }
 import ./emblems { FeastEmblem }
 import ./game
 import ./month_band { band_middle, has_room_before }
@@ -35,12 +36,14 @@ view Goals(verdict: Verdict, dawn: F64) {
 view Marker(index: Int, verdict: Verdict, dawn: F64) {
   coil = Spiral(game.sky)
   center = coil.point(dawn + 0.5, band_middle)
+  is_pinned = game.position.pins.has(verdict.occasion)
+  side = if has_room_before(verdict.occasion.date) { -1.0 } else { 1.0 }
 
   <g
     class="marker"
     class.kept={verdict.is_kept()}
     role="button"
-    aria-label={words.occasion_title(verdict.occasion)}
+    aria-label="{words.occasion_title(verdict.occasion)}{words.pin_note(is_pinned)}"
     aria-pressed={index == game.watched}
     tabindex="-1"
     on.click={game.watch(index)}
@@ -49,10 +52,15 @@ view Marker(index: Int, verdict: Verdict, dawn: F64) {
     <path class="frame" d={coil.band(dawn, dawn + 1.0, sky_inner, sky_outer)}/>
     <g transform="translate({center.text()}) scale({(coil.pitch / 64.0).round_to(2)})">
       if not verdict.is_kept() {
-        side = if has_room_before(verdict.occasion.date) { -1.0 } else { 1.0 }
         <g transform="translate({center.clockwise(side * 27.0).text()})">
           <circle class="gap" r="13.5"/>
           <text>{words.gap_mark(verdict.gap)}</text>
+        </g>
+      }
+      if is_pinned {
+        <g class="pinhead" transform="translate({center.clockwise(side * 27.0).text()})">
+          <circle r="13.5"/>
+          <g transform="scale(0.8) translate(-12 -12)"><Icon name={icons.pin}/></g>
         </g>
       }
       <circle class="token" r="16"/>

@@ -25,8 +25,10 @@ view MonthTile(index: Int, stretch: Stretch) {
   <g
     class="month"
     class.odd-year={index / game.world.months_a_year % 2 == 1}
+    class.fixed={index < game.fixed_count}
     role="button"
     aria-label={title}
+    aria-description={if index < game.fixed_count { "Fixed by a pin" }}
     aria-pressed={index == game.month}
     tabindex="-1"
     on.click={game.choose_month(index)}
@@ -68,15 +70,15 @@ view Label(id: HtmlName, from: F64, to: F64, text: Str) {
 pub fn has_room_before(date: Date) -> Bool { date.day * 2 > game.world.month_days }
 
 // A month's name goes on whichever side of its festival has more room, clear of the marker and of
-// the badge that it has until it's kept.
+// the badge that it has while it's missed or pinned.
 fn room_for_name(index: Int, stretch: Stretch) -> (F64, F64) {
   held = game.verdicts.first_where(verdict => verdict.occasion.date.month == index)
     else return (stretch.start, stretch.end)
 
   coil = Spiral(game.sky)
   marker = stretch.start + F64(held.occasion.date.day) - 0.5
-  reach =
-    coil.pitch * (if held.is_kept() { 0.27 } else { 0.64 }) / coil.day_width(marker, band_middle)
+  has_badge = not held.is_kept() or game.position.pins.has(held.occasion)
+  reach = coil.pitch * (if has_badge { 0.64 } else { 0.27 }) / coil.day_width(marker, band_middle)
   if has_room_before(held.occasion.date) {
     (stretch.start, marker - reach)
   } else {

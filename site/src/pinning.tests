@@ -159,3 +159,34 @@ test "pins outlast a stray character in another world's entry" {
   tab.reload()
   expect news(tab).starts_with("Some of your saved") and is_pinned(tab, second)
 }
+
+test "a pin shows on its card and its marker, and bakes the months before its own" {
+  tab = open_tab("/")
+  press_keys(tab, "wdsp")
+  expect tab.texts(css(".fixed text")) == ["Thaw I +1"]
+  expect tab.texts(css(".year.pinned")) == ["I kept"] and tab.count(css(".standing svg")) == 1
+  expect tab.name_of(css(".year.pinned")) == "Night of Lanterns I: kept, pinned"
+  expect tab.name_of(css(".marker:has(.pinhead)")) == "Night of Lanterns I, pinned"
+  pin(tab, second)
+  expect tab.texts(css(".fixed text"))
+    == ["Thaw I +1", "Reed I −1", "Sheaf I", "Frost I", "Thaw II"]
+  expect tab.count(css("[aria-description='Fixed by a pin']")) == 5
+  tab.click(css("[aria-label='Sheaf I'] .tile"))
+  expect tab.texts(css(".desk h3")) == ["Sheaf I 10 days"]
+  tab.click("Start over")
+  expect tab.count(css(".fixed, .pinned, .pinhead, [aria-label$='pinned'], [aria-description]"))
+    == 0
+}
+
+test "the tablet is the same with pins as without" {
+  tab = open_tab("/")
+  press_keys(tab, "wds")
+  for toggle in ["Pin", "Unpin"] {
+    for button in ["Receive your tablet", "Save the tablet", "Back to the spiral", toggle] {
+      tab.click(button)
+    }
+  }
+
+  [bare, pinned] = tab.downloads() else panic("there should be two downloads")
+  expect pinned.text() == bare.text()
+}

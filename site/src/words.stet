@@ -84,6 +84,11 @@ pub fn occasion_title(occasion: Occasion) -> Text {
   "{occasion.feast.title} {year_numeral(occasion.year)}"
 }
 
+// The end of a festival's name for a screen reader.
+pub fn pin_note(is_pinned: Bool) -> Str {
+  if is_pinned { ", pinned" } else { "" }
+}
+
 pub fn need_name(need: Need) -> Text {
   match need {
     :moon(phase) => phase.label
