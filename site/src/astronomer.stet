@@ -1,5 +1,6 @@
 // The astronomer knows the fewest decrees that finish a world, and can advise on the next one.
 import ./calendar { Act, Calendar, Custom, Decree, Month, decrees_between, most_change, span }
+import ./pins { Position, leaves_alone }
 import ./sky { Sky }
 import ./verdict { finishes, keeps }
 import ./world { Occasion, World }
@@ -30,9 +31,21 @@ spec fn is_best(world: World, calendar: Calendar) -> Bool {
   }
 }
 
-fn month_choices(custom: Custom) -> List<Month> {
-  claim every month: Month { result.has(month) == custom.allows(month) }
+// The rival finishes the world, with its first `fixed` months as they are in `current`.
+spec fn solves_from(world: World, current: Calendar, fixed: Int, rival: Calendar) -> Bool {
+  solves(world, rival) and leaves_alone(current, fixed, rival.months)
+}
 
+spec fn is_dead_end(world: World, current: Calendar, fixed: Int) -> Bool {
+  every rival: Calendar { not solves_from(world, current, fixed, rival) }
+}
+
+fn month_choices(custom: Custom, current: Month, is_fixed: Bool) -> List<Month> {
+  claim every month: Month {
+    result.has(month) == is_choice(custom, current, is_fixed, month)
+  }
+
+  if is_fixed { return [current] }
   var choices = List<Month>()
   for days in custom.month_days - most_change..=custom.month_days + most_change {
     choices.push(Month { days })
@@ -44,15 +57,22 @@ fn month_choices(custom: Custom) -> List<Month> {
 
 // Adds a month to each route in every way. Later months only care about the day on which a route
 // ends, so just the best route to each day is kept.
-fn extend(routes: Map<Int, Route>, custom: Custom, current: Month) -> Map<Int, Route> {
-  claim every end, longer in result { is_extension(routes, custom, current, end, longer) }
+fn extend(
+  routes: Map<Int, Route>,
+  custom: Custom,
+  current: Month,
+  is_fixed: Bool,
+) -> Map<Int, Route> {
+  claim every end, longer in result { is_extension(routes, custom, current, is_fixed, end, longer) }
   claim every start, route in routes {
     every month: Month {
-      if custom.allows(month) { covers(result, custom, current, start, route, month) }
+      if is_choice(custom, current, is_fixed, month) {
+        covers(result, custom, current, start, route, month)
+      }
     }
   }
 
-  choices = month_choices(custom)
+  choices = month_choices(custom, current, is_fixed)
   var extended = Map<Int, Route>()
   for start, route in routes {
     invariant every from, done in routes {
@@ -62,7 +82,10 @@ fn extend(routes: Map<Int, Route>, custom: Custom, current: Month) -> Map<Int, R
 
     spec before = extended
     for at, month in choices {
-      invariant every end, longer in extended { is_extension(routes, custom, current, end, longer) }
+      invariant every end, longer in extended {
+        is_extension(routes, custom, current, is_fixed, end, longer)
+      }
+
       invariant every end, was in before { reaches(extended, end, was.decrees, was.detour) }
       invariant every tried in choices[..at] {
         covers(extended, custom, current, start, route, tried)
@@ -98,47 +121,53 @@ fn drop_misses(edit routes: Map<Int, Route>, sky: Sky, occasions: [Occasion], in
 }
 
 // The best route through all the months to each day on which one can end.
-fn finished_routes(sky: Sky, occasions: [Occasion], current: Calendar) -> Map<Int, Route> {
-  claim are_sound(result, sky, occasions, current, current.months.size)
-  claim are_unbeaten(result, sky, occasions, current, current.months.size)
+fn finished_routes(
+  sky: Sky,
+  occasions: [Occasion],
+  current: Calendar,
+  fixed: Int,
+) -> Map<Int, Route> {
+  claim are_sound(result, sky, occasions, current, fixed, current.months.size)
+  claim are_unbeaten(result, sky, occasions, current, fixed, current.months.size)
 
   var routes = Map<Int, Route>()
   routes[0] = Route {}
   for index, month in current.months {
     // Each route is a real beginning, and no finished calendar begins better than they do.
-    invariant are_sound(routes, sky, occasions, current, index)
-    invariant are_unbeaten(routes, sky, occasions, current, index)
+    invariant are_sound(routes, sky, occasions, current, fixed, index)
+    invariant are_unbeaten(routes, sky, occasions, current, fixed, index)
 
     spec all = routes
     drop_misses(edit routes, sky, occasions, index)
     spec left = routes
-    routes = extend(routes, current.custom, month)
+    routes = extend(routes, current.custom, month, index < fixed)
     prove every end, longer in routes {
-      longer.months.size == index + 1 and is_sound(end, longer, sky, occasions, current)
+      longer.months.size == index + 1 and is_sound(end, longer, sky, occasions, current, fixed)
     } by {
-      an_extension_is_sound(left, sky, occasions, current, index, end, longer)
+      an_extension_is_sound(left, sky, occasions, current, fixed, index, end, longer)
     }
 
     prove every rival: Calendar {
-      if rival.custom == current.custom and has_good_starts(sky, occasions, rival.months) {
+      if is_rival(sky, occasions, current, fixed, rival) {
         matches(routes, current, rival, index + 1)
       }
     } by {
       prove matches(all, current, rival, index)
       prove matches(left, current, rival, index)
-      a_rival_is_matched_again(left, routes, current, rival, index)
+      a_rival_is_matched_again(left, routes, current, fixed, rival, index)
     }
   }
 
   routes
 }
 
-// Of the finished calendars with the fewest decrees, this is the one that's most like `current`.
-pub fn best_calendar(world: World, current: Calendar) -> Calendar? {
+// Of the finishes that leave the first `fixed` months alone, this has the fewest decrees, and is
+// the most like `current` of those that do.
+pub fn best_calendar(world: World, current: Calendar, fixed: Int = 0) -> Calendar? {
   require world.has_firm_dates() and current.custom == world.custom()
-  claim if result is some(best) { solves(world, best) }
+  claim if result is some(best) { solves_from(world, current, fixed, best) }
   claim every rival: Calendar {
-    if solves(world, rival) {
+    if solves_from(world, current, fixed, rival) {
       result is some(best)
         and best.decree_count() <= rival.decree_count()
         and if best.decree_count() == rival.decree_count() {
@@ -162,7 +191,7 @@ pub fn best_calendar(world: World, current: Calendar) -> Calendar? {
     good_starts_finish(sky, occasions, rival)
   }
 
-  finished = finished_routes(sky, occasions, current).values()
+  finished = finished_routes(sky, occasions, current, fixed).values()
   best = try finished.min_by(route => (route.decrees, route.detour))
   Calendar.with_months(current.custom, best.months)
 }
@@ -180,6 +209,49 @@ pub fn fewest_decrees(world: World) -> Int? {
   }
 
   best_calendar(world, Calendar(world.custom())).map(best => best.decree_count())
+}
+
+// What the pins leave open.
+pub type Outlook = finish_in(decrees: Int) | dead_end(Occasion)
+
+pub fn outlook(world: World, position: Position) -> Outlook? {
+  spec current = position.calendar
+  spec fixed = position.fixed_count()
+  claim (result is none) == position.pins.is_empty()
+
+  // With these pins it can be done in this many, and in no fewer.
+  claim if result is some(:finish_in(decrees)) {
+    (any best: Calendar {
+      solves_from(world, current, fixed, best) and best.decree_count() == decrees
+    })
+      and every rival: Calendar {
+        if solves_from(world, current, fixed, rival) { decrees <= rival.decree_count() }
+      }
+  }
+
+  // Otherwise nothing finishes, and this is the earliest pin that would see to that alone.
+  claim if result is some(:dead_end(named)) {
+    is_dead_end(world, current, fixed)
+      and position.pins.has(named)
+      and is_dead_end(world, current, named.date.month)
+      and every pin in position.pins {
+        if pin.date.month < named.date.month { not is_dead_end(world, current, pin.date.month) }
+      }
+  }
+
+  var culprit = try position.latest_pin()
+  if best_calendar(world, position.calendar, fixed: culprit.date.month) is some(best) {
+    return :finish_in(best.decree_count())
+  }
+
+  for pin in position.pins {
+    if pin.date.month < culprit.date.month
+        and best_calendar(world, position.calendar, fixed: pin.date.month) is none {
+      culprit = pin
+    }
+  }
+
+  :dead_end(culprit)
 }
 
 fn acts_toward(from: Month, to: Month) -> List<Act> {

@@ -5,8 +5,8 @@ import ./world { Festival }
 
 // Tries every calendar of a world of four months. The last month can't move a festival, but
 // shortening it makes room under the horizon.
-fn fewest_by_trying_all(world: World) -> Int? {
-  var counts = List<Int>()
+fn all_finishes(world: World) -> List<Calendar> {
+  var finished = List<Calendar>()
   for code in 0..3000 {
     var months: List<Month> = [code % 10, code / 10 % 10, code / 100 % 10].map(digit => {
       Month { days: 8 + digit % 5, leap_days: digit / 5 * 6 }
@@ -14,10 +14,14 @@ fn fewest_by_trying_all(world: World) -> Int? {
 
     months.push(Month { days: 8 + code / 1000 })
     calendar = Calendar.with_months(world.custom(), months) else continue
-    if is_finished(world, calendar) { counts.push(calendar.decree_count()) }
+    if is_finished(world, calendar) { finished.push(calendar) }
   }
 
-  counts.min()
+  finished
+}
+
+fn fewest_by_trying_all(world: World) -> Int? {
+  all_finishes(world).map(it => it.decree_count()).min()
 }
 
 test "the fewest decrees agree with trying every calendar" {
@@ -31,6 +35,19 @@ test "the fewest decrees agree with trying every calendar" {
   ]
   world = World { ..tiny_world, festivals }
   expect fewest_decrees(world) == fewest_by_trying_all(world)
+}
+
+test "the best finish that leaves some months alone agrees with trying every calendar" {
+  set_time_limit(120s)
+  (finished, fixed) = (all_finishes(tiny_world), each(0..4))
+  choices = month_choices(tiny_world.custom(), Month { days: 10 }, false)
+  for code in 0..1000 {
+    months = [code % 10, code / 10 % 10, code / 100, 0].map(digit => choices[digit])
+    current = Calendar.with_months(tiny_world.custom(), months) else continue
+    open = finished.filter(it => it.months[..fixed] == months[..fixed])
+    expect best_calendar(tiny_world, current, fixed: fixed).map(it => it.decree_count())
+      == open.map(it => it.decree_count()).min()
+  }
 }
 
 test "a festival that no decree can reach has no answer" {

@@ -1,5 +1,7 @@
 .tally { display: flex; flex-wrap: wrap; justify-content: space-between; gap: 0 1rem; margin: 0; color: var(--faint); font-size: min(0.9rem, 3.1vw) }
 .tally strong { color: var(--gold); font: 1.35em var(--font-heading) }
+.outlook { margin: 0; color: var(--moonlight); font-size: 0.9rem; text-align: end }
+.dead-end { color: var(--missed); font-weight: 600 }
 
 .festivals { display: grid; gap: 0.45rem; margin: 0; padding: 0; list-style: none }
 li { margin: 0; padding: 0.45rem 0.6rem 0.55rem; border-radius: 12px; background: var(--panel) }

@@ -13,13 +13,22 @@ pub view Festivals() {
 }
 
 pub view Tally() {
-  <p class="tally">
-    <span><strong>"{game.kept_count} of {game.verdicts.size}"</strong>" festivals kept"</span>
-    <span>
-      <strong>{words.decrees(game.calendar.decree_count())}</strong>
-      " · it can be done in {game.fewest}"
-    </span>
-  </p>
+  <div>
+    <p class="tally">
+      <span><strong>"{game.kept_count} of {game.verdicts.size}"</strong>" festivals kept"</span>
+      <span>
+        <strong>{words.decrees(game.calendar.decree_count())}</strong>
+        " · it can be done in {game.fewest}"
+      </span>
+    </p>
+    <div aria-live="polite">
+      if game.outlook is some(outlook) {
+        <p class="outlook" class.dead-end={outlook is :dead_end(_)}>
+          {words.outlook_report(outlook)}
+        </p>
+      }
+    </div>
+  </div>
 }
 
 view Card(festival: Festival) {

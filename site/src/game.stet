@@ -49,6 +49,7 @@ pub live verdicts = judge_all(@world, @calendar)
 pub live kept_count = @verdicts.count(verdict => verdict.is_kept())
 pub live is_won = is_finished(@world, @calendar)
 pub live seals = astronomer.seals(@calendar.decree_count(), @fewest)
+pub live outlook = astronomer.outlook(@world, @position)
 pub live can_undo = @history.can_undo()
 pub live can_redo = @history.can_redo()
 

@@ -74,3 +74,14 @@ pub fn pin(tab: BrowserTab, title: Str) {
   watch(tab, title)
   tab.click("Pin")
 }
+
+// The line about pins, or "" if there's none.
+pub fn outlook(tab: BrowserTab) -> Text { tab.texts(css(".outlook")).join("") }
+
+// Presses each key in the month that comes with it.
+pub fn decree_in(tab: BrowserTab, steps: [(Int, Str)]) {
+  for (month, keys) in steps {
+    choose_month(tab, month)
+    press_keys(tab, keys)
+  }
+}

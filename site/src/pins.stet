@@ -1,5 +1,5 @@
 // A pin holds a kept festival on its day, by fixing all the months before its own.
-import ./calendar { Calendar, Decree, Refusal, most_change }
+import ./calendar { Calendar, Decree, Month, Refusal, most_change }
 import ./sky { Sky }
 import ./verdict { keeps }
 import ./world { Occasion }
@@ -63,6 +63,13 @@ pub fn Position.fixed_count(self) -> Int {
   }
 
   if @latest_pin() is some(pin) { pin.date.month } else { 0 }
+}
+
+// These months are the same as the calendar's in its first `fixed`, as far as they go.
+pub spec fn leaves_alone(calendar: Calendar, fixed: Int, months: [Month]) -> Bool {
+  every index in 0..months.size {
+    if index < fixed and index < calendar.months.size { months[index] == calendar.months[index] }
+  }
 }
 
 pub fn Position.obstacle(self, decree: Decree) -> Obstacle? {

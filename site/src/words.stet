@@ -1,4 +1,5 @@
 // How the page names months, dates and distances.
+import ./astronomer { Outlook }
 import ./calendar { Decree, Refusal }
 import ./pins { Obstacle, Position }
 import ./sky { Need }
@@ -66,6 +67,13 @@ pub fn counsel(world: World, decree: Decree) -> Text {
   }
 
   "The astronomer would {deed}."
+}
+
+pub fn outlook_report(outlook: Outlook) -> Text {
+  match outlook {
+    :finish_in(count) => "With these pins it can be done in {count}."
+    :dead_end(occasion) => "Dead end from {occasion_title(occasion)} on."
+  }
 }
 
 pub fn ordinal(number: Int) -> Text {

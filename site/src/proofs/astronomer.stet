@@ -6,6 +6,11 @@ spec fn cost(custom: Custom, months: [Month]) -> Int {
   months.sum(month => decrees_between(Month { days: custom.month_days }, month))
 }
 
+// A fixed month has to stay as it is.
+spec fn is_choice(custom: Custom, current: Month, is_fixed: Bool, month: Month) -> Bool {
+  if is_fixed { month == current } else { custom.allows(month) }
+}
+
 // There's a route to `end` that's at least as good as these counts.
 spec fn reaches(routes: Map<Int, Route>, end: Int, decrees: Int, detour: Int) -> Bool {
   Int.min_value() <= end <= Int.max_value()
@@ -36,11 +41,12 @@ spec fn is_extension(
   routes: Map<Int, Route>,
   custom: Custom,
   current: Month,
+  is_fixed: Bool,
   end: Int,
   longer: Route,
 ) -> Bool {
   longer.months.last() is some(month)
-    and custom.allows(month)
+    and is_choice(custom, current, is_fixed, month)
     and end <= custom.horizon()
     and any start, route in routes {
       end == start + span(month)
@@ -72,10 +78,12 @@ spec fn is_sound(
   sky: Sky,
   occasions: [Occasion],
   current: Calendar,
+  fixed: Int,
 ) -> Bool {
   end == route.months.sum(span)
     and end <= current.custom.horizon()
     and (every month in route.months { current.custom.allows(month) })
+    and leaves_alone(current, fixed, route.months)
     and has_good_starts(sky, occasions, route.months)
     and route.decrees == cost(current.custom, route.months)
     and route.detour == decrees_apart(current.months, route.months)
@@ -86,10 +94,11 @@ spec fn are_sound(
   sky: Sky,
   occasions: [Occasion],
   current: Calendar,
+  fixed: Int,
   count: Int,
 ) -> Bool {
   every end, route in routes {
-    route.months.size == count and is_sound(end, route, sky, occasions, current)
+    route.months.size == count and is_sound(end, route, sky, occasions, current, fixed)
   }
 }
 
@@ -104,17 +113,29 @@ spec fn matches(routes: Map<Int, Route>, current: Calendar, rival: Calendar, cou
     )
 }
 
+// The calendar is one that the search has to do as well as.
+spec fn is_rival(
+  sky: Sky,
+  occasions: [Occasion],
+  current: Calendar,
+  fixed: Int,
+  rival: Calendar,
+) -> Bool {
+  rival.custom == current.custom
+    and leaves_alone(current, fixed, rival.months)
+    and has_good_starts(sky, occasions, rival.months)
+}
+
 spec fn are_unbeaten(
   routes: Map<Int, Route>,
   sky: Sky,
   occasions: [Occasion],
   current: Calendar,
+  fixed: Int,
   count: Int,
 ) -> Bool {
   every rival: Calendar {
-    if rival.custom == current.custom and has_good_starts(sky, occasions, rival.months) {
-      matches(routes, current, rival, count)
-    }
+    if is_rival(sky, occasions, current, fixed, rival) { matches(routes, current, rival, count) }
   }
 }
 
@@ -129,15 +150,16 @@ proof fn an_extension_is_sound(
   sky: Sky,
   occasions: [Occasion],
   current: Calendar,
+  fixed: Int,
   index: Int,
   end: Int,
   longer: Route,
 ) {
   require 0 <= index < current.months.size
-  require are_sound(routes, sky, occasions, current, index)
+  require are_sound(routes, sky, occasions, current, fixed, index)
   require every start, _ in routes { is_good_start(sky, occasions, index, start) }
-  require is_extension(routes, current.custom, current.months[index], end, longer)
-  claim longer.months.size == index + 1 and is_sound(end, longer, sky, occasions, current)
+  require is_extension(routes, current.custom, current.months[index], index < fixed, end, longer)
+  claim longer.months.size == index + 1 and is_sound(end, longer, sky, occasions, current, fixed)
 
   a_good_start_is_added(sky, occasions, longer.months[..index], longer.months[index])
 }
@@ -147,14 +169,15 @@ proof fn a_rival_is_matched_again(
   routes: Map<Int, Route>,
   extended: Map<Int, Route>,
   current: Calendar,
+  fixed: Int,
   rival: Calendar,
   index: Int,
 ) {
   require rival.custom == current.custom and 0 <= index < current.months.size
-  require matches(routes, current, rival, index)
+  require leaves_alone(current, fixed, rival.months) and matches(routes, current, rival, index)
   require every start, route in routes {
     every month: Month {
-      if current.custom.allows(month) {
+      if is_choice(current.custom, current.months[index], index < fixed, month) {
         covers(extended, current.custom, current.months[index], start, route, month)
       }
     }
