@@ -36,6 +36,26 @@ spec fn solves_from(world: World, current: Calendar, fixed: Int, rival: Calendar
   solves(world, rival) and leaves_alone(current, fixed, rival.months)
 }
 
+// No finish that leaves those months alone takes fewer decrees than the goal.
+spec fn is_best_from(world: World, current: Calendar, fixed: Int, goal: Calendar) -> Bool {
+  solves_from(world, current, fixed, goal) and every rival: Calendar {
+    if solves_from(world, current, fixed, rival) { goal.decree_count() <= rival.decree_count() }
+  }
+}
+
+// The decree leaves the keeper nearer to one such goal than they were to any, so decrees like it
+// get there.
+spec fn leads_nearer(world: World, current: Calendar, fixed: Int, decree: Decree) -> Bool {
+  any goal: Calendar {
+    is_best_from(world, current, fixed, goal) and every other: Calendar {
+      if is_best_from(world, current, fixed, other) {
+        decrees_apart(current.after(decree).months, goal.months)
+          < decrees_apart(current.months, other.months)
+      }
+    }
+  }
+}
+
 spec fn is_dead_end(world: World, current: Calendar, fixed: Int) -> Bool {
   every rival: Calendar { not solves_from(world, current, fixed, rival) }
 }
@@ -265,28 +285,23 @@ fn acts_toward(from: Month, to: Month) -> List<Act> {
   acts
 }
 
-// The earliest decree that leads toward a best calendar. It's none once the keeper has one.
-pub fn advice(world: World, calendar: Calendar) -> Decree? {
-  claim if result is some(decree) { calendar.refusal(decree) is none }
-
-  // In a world that can be finished, there's a hint for every calendar but a best one.
-  claim every rival: Calendar {
-    if solves(world, rival) { (result is none) == is_best(world, calendar) }
+// The earliest decree that leads toward a best calendar, of those that leave the first `fixed`
+// months alone. It's none once the keeper has one.
+pub fn advice(world: World, calendar: Calendar, fixed: Int = 0) -> Decree? {
+  claim if result is some(decree) {
+    calendar.refusal(decree) is none
+      and decree.month >= fixed
+      and leads_nearer(world, calendar, fixed, decree)
   }
 
-  // A hint leaves the keeper nearer to a best calendar than they were to any, so hints get there.
-  claim if result is some(decree) {
-    any goal: Calendar {
-      is_best(world, goal) and every other: Calendar {
-        if is_best(world, other) {
-          decrees_apart(calendar.after(decree).months, goal.months)
-            < decrees_apart(calendar.months, other.months)
-        }
-      }
+  // If there's such a finish, there's advice for every calendar but a best one.
+  claim every rival: Calendar {
+    if solves_from(world, calendar, fixed, rival) {
+      (result is none) == is_best_from(world, calendar, fixed, calendar)
     }
   }
 
-  best = try best_calendar(world, calendar)
+  best = try best_calendar(world, calendar, fixed: fixed)
   for index, month in calendar.months {
     invariant is_blocked(calendar, best, index)
 
@@ -307,6 +322,45 @@ pub fn advice(world: World, calendar: Calendar) -> Decree? {
 
   proof only_the_goal_is_blocked(calendar, best)
   none
+}
+
+pub type Hint = proclaim(Decree) | unpin(Occasion)
+
+// The next move toward the world's fewest decrees. Each hint pulls a pin or brings that nearer, and
+// none adds a pin, so they get there.
+pub fn hint(world: World, position: Position) -> Hint? {
+  spec current = position.calendar
+  spec fixed = position.fixed_count()
+
+  // In a world that can be finished, there's a hint for every calendar but a best one.
+  claim every rival: Calendar {
+    if solves(world, rival) { (result is none) == is_best(world, current) }
+  }
+
+  // A decree is one that the pins permit, and the goals that it leads toward are the world's best.
+  claim if result is some(:proclaim(decree)) {
+    position.obstacle(decree) is none
+      and leads_nearer(world, current, fixed, decree)
+      and every goal: Calendar {
+        if is_best_from(world, current, fixed, goal) { is_best(world, goal) }
+      }
+  }
+
+  // A pin is only pulled if the pins rule out every best calendar, and then it's the latest.
+  claim if result is some(:unpin(named)) {
+    position.pins.has(named)
+      and (every pin in position.pins { pin.date.month <= named.date.month })
+      and every goal: Calendar {
+        if is_best(world, goal) { not leaves_alone(current, fixed, goal.months) }
+      }
+  }
+
+  if position.latest_pin() is some(latest) {
+    best = best_calendar(world, position.calendar, fixed: latest.date.month)
+    if best.map(it => it.decree_count()) != fewest_decrees(world) { return :unpin(latest) }
+  }
+
+  :proclaim(try advice(world, position.calendar, fixed: position.fixed_count()))
 }
 
 // A tablet has three seals if no keeper could do better, and two if it comes close.

@@ -81,3 +81,31 @@ test "advice leads from any muddle to a best calendar" (muddle: List<(Act, u8)>)
 }
 
 expect [5, 6, 7, 8].map(decrees => seals(decrees, 5)) == [3, 2, 2, 1]
+
+test "hints lead from any muddle and pins to the fewest decrees, and none is refused" (
+  muddle: List<(Act, u8)>,
+  wanted: u8,
+) {
+  set_time_limit(120s)
+  var position = Position(tiny_world.sky(), Calendar(tiny_world.custom()))
+  for (act, month) in muddle { position = position.after(Decree { act, month: month % 4 }) }
+  for index, occasion in tiny_world.occasions() {
+    if (wanted >> index) & 1 == 1 { _ = position.pin(occasion) }
+  }
+
+  for _ in 0..24 {
+    next = hint(tiny_world, position) else break
+    match next {
+      :proclaim(decree) => {
+        expect position.obstacle(decree) is none
+        position = position.after(decree)
+      }
+      :unpin(occasion) => {
+        expect outlook(tiny_world, position) != :finish_in(3)
+        position.unpin(occasion)
+      }
+    }
+  }
+
+  expect is_finished(tiny_world, position.calendar) and position.calendar.decree_count() == 3
+}

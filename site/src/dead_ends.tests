@@ -1,6 +1,6 @@
 // What the page says that the pins leave open.
-import test_tabs { BrowserTab, css, open_tab }
-import ./helpers { decree_in, decrees, open_world, outlook, pin, press_keys }
+import test_tabs { css, open_tab }
+import ./helpers { decree_in, decrees, news, open_world, outlook, pin, press_keys, watch }
 
 with test_tabs
 
@@ -32,6 +32,8 @@ test "a pin that shuts in a missed festival is a dead end, through a reload too"
   expect tab.texts(css(".standing")) == ["I 1 day early", "II kept"]
   tab.reload()
   expect outlook(tab) == "Dead end from Night of Lanterns II on."
+  tab.click("Hint")
+  expect news(tab) == "The astronomer would unpin Night of Lanterns II."
 }
 
 test "a pin that fixes no month still has its line" {
@@ -40,17 +42,16 @@ test "a pin that fixes no month still has its line" {
   expect outlook(tab) == "With these pins it can be done in 9." and tab.count(css(".fixed")) == 0
 }
 
-fn pin_a_dear_harvest() -> BrowserTab {
+test "the tally and the hints keep to the world's own figure" {
   tab = open_world(3)
   press_keys(tab, "dw")
   pin(tab, "Barley Home I")
-  tab
-}
-
-test "the tally keeps the world's own figure" {
-  tab = pin_a_dear_harvest()
   expect tab.texts(css(".tally > span"))[1] == "1 decree · it can be done in 4"
   expect outlook(tab) == "With these pins it can be done in 6."
+  watch(tab, "Counting of Stars II")
+  tab.click("Hint")
+  expect news(tab) == "The astronomer would unpin Barley Home I."
+  expect tab.texts(css(".watched b")) == ["Barley Home I"] and tab.is_visible("Unpin")
 }
 
 test "a dead end names the earliest pin that would make it one alone" {
@@ -66,4 +67,6 @@ test "a dead end names the earliest pin that would make it one alone" {
   decree_in(tab, [(9, "w")])
   pin(tab, "Wool Fair III")
   expect tab.count(css(".pinned")) == 4 and outlook(tab) == "Dead end from First Furrow III on."
+  tab.click("Hint")
+  expect news(tab) == "The astronomer would unpin Wool Fair III."
 }

@@ -132,11 +132,16 @@ pub fn toggle_pin() {
 }
 
 pub fn ask_astronomer() {
-  if astronomer.advice(@world, @calendar) is some(decree) {
-    @month = decree.month
-    @news = words.counsel(@world, decree)
-  } else {
-    @news = "The astronomer wouldn’t change a thing."
+  match astronomer.hint(@world, @position) {
+    some(:proclaim(decree)) => {
+      @month = decree.month
+      @news = words.counsel(@world, decree)
+    }
+    some(:unpin(occasion)) => {
+      watch(@verdicts.find_where(it => it.occasion == occasion) else panic("a pin has no festival"))
+      @news = "The astronomer would unpin {words.occasion_title(occasion)}."
+    }
+    none => @news = "The astronomer wouldn’t change a thing."
   }
 }
 
