@@ -37,6 +37,7 @@ h3 small { color: inherit; font-size: min(1rem, 3.4vw); font-weight: 400 }
 .watched { display: grid; grid-template-columns: 1fr auto; align-items: center; gap: 0.5rem; margin-top: 0.5rem }
 .watched p { display: grid; margin: 0; line-height: 1.25 }
 .watched b { font-family: var(--font-heading) }
+.reach { font-size: 0.9375rem }
 .pin { display: flex; align-items: center; justify-content: center; gap: 0.3rem; width: 5.5rem; min-height: 2.75rem }
 
 .news { min-height: 2.6em; margin: 0.45rem 0 0; font-size: 0.875rem; line-height: 1.3; text-align: center; align-content: center }

@@ -79,7 +79,10 @@ view Watched() {
   is_pinned = game.position.pins.has(verdict.occasion)
 
   <div class="watched">
-    <p><b>{words.occasion_title(verdict.occasion)}</b></p>
+    <p aria-live="polite" aria-atomic="true">
+      <b>{words.occasion_title(verdict.occasion)}</b>
+      <span class="reach">{words.reach_report(game.reach, verdict.day)}</span>
+    </p>
     <button
       class="plain act pin"
       class.refused={not verdict.is_kept()}

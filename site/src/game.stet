@@ -6,6 +6,7 @@ import ./atlas { WorldNumber, fewest_at, world_at }
 import ./calendar as calendars { Act, Calendar, Decree }
 import ./pins { Position }
 import ./progress as saving { Progress }
+import ./reach { days_in_reach }
 import ./salvage { is_damaged, read_save }
 import ./verdict { is_finished, judge_all }
 import ./words
@@ -49,6 +50,7 @@ pub live verdicts = judge_all(@world, @calendar)
 pub live kept_count = @verdicts.count(verdict => verdict.is_kept())
 pub live is_won = is_finished(@world, @calendar)
 pub live seals = astronomer.seals(@calendar.decree_count(), @fewest)
+pub live reach = days_in_reach(@position, @verdicts[@watched].occasion)
 pub live outlook = astronomer.outlook(@world, @position)
 pub live can_undo = @history.can_undo()
 pub live can_redo = @history.can_redo()

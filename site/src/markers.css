@@ -1,4 +1,5 @@
 .goal { fill: #f0c36c1c; stroke: var(--gold); stroke-width: 2; stroke-linejoin: round }
+.goal.beyond { fill: none; stroke-width: 1.5; stroke-opacity: 0.45; stroke-dasharray: 3 4 }
 .trail { fill: none; stroke: var(--gold); stroke-width: 4.5; stroke-linecap: round; stroke-dasharray: 0 8 }
 
 .marker { --tone: var(--missed); color: var(--tone); cursor: pointer; outline: none }

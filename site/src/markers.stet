@@ -21,12 +21,18 @@ pub view Markers(stretches: List<Stretch>) {
   }
 }
 
-// Lights every day that would suit a festival, and draws a trail to the nearest.
+// Lights every day that would suit a festival, brightly if it's within reach, and draws a trail to
+// the nearest.
 view Goals(verdict: Verdict, dawn: F64) {
   coil = Spiral(game.sky)
 
   for day in 0..game.sky.charted_days if game.sky.suits(verdict.occasion.needs, day) {
-    <path class="goal" data-day={day} d={coil.band(F64(day), F64(day + 1), sky_inner, sky_outer)}/>
+    <path
+      class="goal"
+      class.beyond={not game.reach.has(day)}
+      data-day={day}
+      d={coil.band(F64(day), F64(day + 1), sky_inner, sky_outer)}
+    />
   }
   if verdict.gap is some(gap) and gap != 0 {
     <path class="trail" d={coil.line(dawn + 0.5, noon(verdict.day + gap), trail_lane)}/>

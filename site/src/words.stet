@@ -2,6 +2,7 @@
 import ./astronomer { Outlook }
 import ./calendar { Decree, Refusal }
 import ./pins { Obstacle, Position }
+import ./reach { nearest_each_side }
 import ./sky { Need }
 import ./verdict { Verdict }
 import ./world { Occasion, World }
@@ -67,6 +68,12 @@ pub fn counsel(world: World, decree: Decree) -> Text {
   }
 
   "The astronomer would {deed}."
+}
+
+pub fn reach_report(reach: [Int], own: Int) -> Text {
+  (before, after) = nearest_each_side(reach, own)
+  gaps = [before, after].filter_map(day => day.map(it => signed(it - own)))
+  "Within reach: {if gaps.is_empty() { "no other gold day" } else { gaps.join(" and ") }}"
 }
 
 pub fn outlook_report(outlook: Outlook) -> Text {
