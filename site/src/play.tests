@@ -2,7 +2,7 @@
 import random
 import test_tabs { BrowserTab, css, wait }
 import ./atlas { world_at }
-import ./helpers { choose_month, open_world }
+import ./helpers { choose_month, news, open_world, outlook, watch }
 import ./spiral { Spiral }
 import ./world { Festival, World }
 
@@ -11,11 +11,16 @@ with test_tabs
 // How a month differs from the usual.
 data Change { days: Int = 0, has_leap: Bool = false }
 
+// A festival in one year, in a month that's counted from the world's first.
+data Held { title: Text, festival: Festival, year: Int, month: Int }
+
+// `pins` has the months of the pinned festivals.
 data Model {
   world: World,
   changes: List<Change>,
-  past: List<List<Change>> = [],
-  undone: List<List<Change>> = [],
+  pins: List<Int> = [],
+  past: List<(List<Change>, List<Int>)> = [],
+  undone: List<(List<Change>, List<Int>)> = [],
 }
 
 fn Model.new(world: World) -> Model {
@@ -26,15 +31,16 @@ fn Model.days_in(self, changes: [Change]) -> Int {
   changes.sum(it => @world.month_days + it.days + (if it.has_leap { @world.leap_days } else { 0 }))
 }
 
-fn Model.move_to(edit self, next: [Change]) {
+fn Model.move_to(edit self, next: [Change], pins: [Int]) {
   if next.any(it => it.days.abs() > 2) { return }
   if @days_in(next) > @world.years * @world.year_days + @world.year_days / 4 { return }
-  @past.push(@changes)
+  @past.push((@changes, @pins))
   @undone.clear()
-  @changes = next
+  (@changes, @pins) = (next, pins)
 }
 
 fn Model.press(edit self, key: Str, month: Int) {
+  if @pins.any(pinned => month < pinned) { return }
   var next = copy @changes
   match key {
     "w" => next[month].days += 1
@@ -42,7 +48,7 @@ fn Model.press(edit self, key: Str, month: Int) {
     else => next[month].has_leap = not next[month].has_leap
   }
 
-  @move_to(next)
+  @move_to(next, copy @pins)
 }
 
 fn Model.accepts(self, key: Str, month: Int) -> Bool {
@@ -52,11 +58,15 @@ fn Model.accepts(self, key: Str, month: Int) -> Bool {
 }
 
 fn Model.undo(edit self) {
-  if @past.pop() is some(earlier) { @undone.push(replace(edit @changes, earlier)) }
+  earlier = @past.pop() else return
+  @undone.push((@changes, @pins))
+  (@changes, @pins) = earlier
 }
 
 fn Model.redo(edit self) {
-  if @undone.pop() is some(later) { @past.push(replace(edit @changes, later)) }
+  later = @undone.pop() else return
+  @past.push((@changes, @pins))
+  (@changes, @pins) = later
 }
 
 fn Model.day_of(self, festival: Festival, year: Int) -> Int {
@@ -71,6 +81,91 @@ fn Model.standing(self, festival: Festival, year: Int) -> Text {
   nearest = gaps.min_by(gap => (gap.abs(), -gap)) else return "no day will do"
   if nearest == 0 { return "kept" }
   "{nearest.abs().with_noun("day", "days")} {if nearest > 0 { "early" } else { "late" }}"
+}
+
+// In the order of their months.
+fn Model.all_held(self) -> List<Held> {
+  var held = List<Held>()
+  for year, numeral in ["I", "II", "III", "IV"][..@world.years] {
+    for festival in @world.festivals {
+      if (festival.only_year else year) != year { continue }
+      month = year * @world.months_a_year + festival.month
+      held.push(Held { title: "{festival.feast.title} {numeral}", festival, year, month })
+    }
+  }
+
+  held.sorted_by(it => it.month)
+}
+
+fn Model.pinned(self) -> List<Held> { @all_held().filter(it => @pins.has(it.month)) }
+
+fn Model.toggle_pin(edit self, held: Held) {
+  if @standing(held.festival, held.year) != "kept" { return }
+  others = @pins.filter(month => month != held.month)
+  @move_to(copy @changes, if @pins.has(held.month) { others } else { others + [held.month] })
+}
+
+// The fewest decrees of any calendar that leaves the first `fixed` months alone, and puts each
+// festival on a day that it allows. This goes back from the sky's end, where the search goes on.
+fn Model.fewest(self, fixed: Int, allows: fn(Held, Int) -> Bool) -> Int? {
+  held = @all_held()
+  every_change = List.filled_by(10, code => Change { days: code % 5 - 2, has_leap: code >= 5 })
+  var costs: List<Int?> = List.filled(@world.sky().charted_days + 1, some(0))
+  for month in reverse 0..@changes.size {
+    choices: List<Change> = if month < fixed { [@changes[month]] } else { every_change }
+    due = held.filter(it => it.month == month)
+    costs = List.filled_by(costs.size, start => {
+      if not due.all(it => allows(it, start + it.festival.day - 1)) { return none }
+      choices
+        .filter_map(change => {
+          rest = try try costs.get(start + @days_in([change]))
+          rest + change.days.abs() + (if change.has_leap { 1 } else { 0 })
+        })
+        .min()
+    })
+  }
+
+  costs[0]
+}
+
+fn Model.is_gold(self, held: Held, day: Int) -> Bool {
+  held.festival.needs.all(need => @world.sky().meets(need, day))
+}
+
+fn Model.fewest_to_finish(self, fixed: Int) -> Int? {
+  @fewest(fixed, (held, day) => @is_gold(held, day))
+}
+
+fn Model.outlook(self) -> Text {
+  fixed = @pins.max() else return ""
+  if @fewest_to_finish(fixed) is some(count) { return "With these pins it can be done in {count}." }
+  culprit = @pinned().first_where(it => @fewest_to_finish(it.month) is none) else panic("no pin")
+  "Dead end from {culprit.title} on."
+}
+
+fn Model.bright_days(self, watched: Held) -> List<Int> {
+  List.filled_by(@world.sky().charted_days, day => Int(day)).filter(gold => {
+    @is_gold(watched, gold)
+      and @fewest(@pins.max() else 0, (held, day) => held.month != watched.month or day == gold)
+        is not none
+  })
+}
+
+fn check_pins(tab: BrowserTab, model: Model, watched: Held) {
+  expect outlook(tab) == model.outlook()
+  expect tab.count(css(".fixed")) == (model.pins.max() else 0)
+  expect tab.count(css(".pinned")) == model.pins.size
+  (bright, own) = (model.bright_days(watched), model.day_of(watched.festival, watched.year))
+  expect tab.count(css(".goal:not(.beyond)")) == bright.size
+  expect bright.all(day => tab.count(css(".goal[data-day='{day}']:not(.beyond)")) == 1)
+  expect tab.texts(css(".reach")) == [
+    match (bright.last_where(it => it < own), bright.first_where(it => it > own)) {
+      (some(before), some(after)) => "Within reach: −{own - before} and +{after - own}"
+      (some(before), none) => "Within reach: −{own - before}"
+      (none, some(after)) => "Within reach: +{after - own}"
+      (none, none) => "Within reach: no other gold day"
+    },
+  ]
 }
 
 fn check_months(tab: BrowserTab, model: Model) {
@@ -94,7 +189,10 @@ fn check_festivals(tab: BrowserTab, model: Model) {
     for year, numeral in ["I", "II", "III", "IV"][..model.world.years] {
       if (festival.only_year else year) != year { continue }
       (standing, dawn) = (model.standing(festival, year), F64(model.day_of(festival, year)))
-      marker = ".marker[aria-label='{festival.feast.title} {numeral}']"
+      is_pinned = model.pins.has(year * model.world.months_a_year + festival.month)
+      note = if is_pinned { ", pinned" } else { "" }
+      marker = ".marker[aria-label='{festival.feast.title} {numeral}{note}']"
+      expect standing == "kept" or not is_pinned
       expect tab.attribute(css("{marker} .frame"), "d") == coil.band(dawn, dawn + 1.0, 0.53, 0.93)
       expect (tab.count(css("{marker}.kept")) == 1) == (standing == "kept")
       standings.push("{numeral} {standing}")
@@ -129,7 +227,7 @@ test "the page agrees with the model through a game of random moves" {
       }
       _ if turn == 32 => {
         tab.click("Start over")
-        model.move_to(Model(model.world).changes)
+        model.move_to(Model(model.world).changes, [])
       }
       0 => {
         tab.press("ctrl+z")
@@ -208,4 +306,74 @@ test "doing just what the hints say finishes a large world, with three seals" {
   }
 
   expect tab.texts(css(".entry")).map(entry => entry.cut(' ').1?.to_int()) == lengths
+}
+
+// Does what the hint says, and returns false if it says to do nothing.
+fn follow_hint(tab: BrowserTab, edit model: Model) -> Bool {
+  tab.click("Hint")
+  hint = news(tab)
+  if model.pinned().last() is some(latest)
+      and model.fewest_to_finish(latest.month) != model.fewest_to_finish(0) {
+    expect hint == "The astronomer would unpin {latest.title}."
+    tab.press("p")
+    model.toggle_pin(copy latest)
+    return true
+  }
+
+  if hint == "The astronomer wouldn’t change a thing." { return false }
+  titles = List.filled_by(model.changes.size, index => tab.name_of(css(month_tile(index))))
+  month =
+    titles.find_where(title => hint.ends_with(" {title}.")) else panic("the hint names no month")
+  key = if hint.contains("lengthen") { "w" } else if hint.contains("shorten") { "s" } else { "e" }
+  expect model.accepts(key, month)
+  tab.press(key)
+  model.press(key, month)
+  true
+}
+
+// Hints are mixed in, since random decrees alone would make nearly every pin a dead end.
+test "the page agrees with the model through a game with pins, which hints then finish" {
+  set_time_limit(240s)
+  number = each(1, 3, 5, 41)
+  tab = open_world(number)
+  tab.set_frame_rate(2)
+  var model = Model(world_at(number)), rng = random.new(number)
+  held = model.all_held()
+  for _ in 0..30 {
+    match rng.below(8) {
+      0 => {
+        tab.press("ctrl+z")
+        model.undo()
+      }
+      1 | 2 => for _ in 0..3 { _ = follow_hint(tab, edit model) }
+      3 | 4 => {
+        (month, key) = (rng.below(model.changes.size), ["w", "s", "e"][rng.below(3)])
+        choose_month(tab, month)
+        tab.press(key)
+        model.press(key, month)
+        if model.pinned().first_where(it => month < it.month) is some(moved) {
+          expect news(tab) == "That would move {moved.title}, which is pinned."
+        }
+      }
+      else => {
+        chosen = held[rng.below(held.size)]
+        watch(tab, chosen.title)
+        tab.press("p")
+        model.toggle_pin(chosen)
+      }
+    }
+
+    watched = held[rng.below(held.size)]
+    watch(tab, watched.title)
+    check_page(tab, model)
+    check_pins(tab, model, watched)
+  }
+
+  for _ in 0..60 {
+    if not follow_hint(tab, edit model) { break }
+  }
+
+  check_page(tab, model)
+  tab.click("Receive your tablet")
+  expect tab.count(css(".stamp")) == 3
 }
