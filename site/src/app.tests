@@ -28,6 +28,16 @@ test "the rules warn that the nearest gold day may be out of reach" {
   expect tab.has_text(css(".help"), "gold day may be out of reach, and another will do as well.")
 }
 
+test "the rules explain reach, pins and dead ends, and list the key for a pin" {
+  tab = open_tab("/")
+  tab.click("Rules")
+  for phrase in ["faint and dashed", "can be pinned to its day", "no way to finish"] {
+    expect tab.has_text(css(".help"), phrase)
+  }
+
+  expect tab.has_text(css(".keys"), "Pin, or unpin")
+}
+
 test "the almanac gives the world's lengths" {
   expect open_tab("/").texts(css(".almanac li")) == [
     "The sun takes 44 days, and a plain year 40.",

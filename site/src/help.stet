@@ -42,7 +42,21 @@ pub view Help(on.close) {
       <strong>"Keep every festival. "</strong>
       "Pick one, and the days that would suit it are edged in gold. "
       "If it’s marked +2, it’s two days early, so add two days to the months before its own. "
-      "The nearest gold day may be out of reach, and another will do as well."
+      "The nearest gold day may be out of reach, and another will do as well. "
+      "Those that decrees can still reach are bright, and the rest are faint and dashed. "
+      "The desk gives the nearest within reach on each side."
+    </p>
+    <p>
+      <strong>"Pin what you’ve settled. "</strong>
+      "A kept festival can be pinned to its day, for that year alone and at no cost. "
+      "The months before its own are then baked, and take no decree until you unpin it. "
+      "Start over and Best calendar pull every pin, and Undo puts them back."
+    </p>
+    <p>
+      <strong>"Watch for dead ends. "</strong>
+      "A line by the tally says how few decrees your pins still allow, or from which pin on "
+      "there’s no way to finish. Hints always lead to the world’s fewest, "
+      "so the astronomer may ask you to unpin."
     </p>
     <p>
       <strong>"Use few decrees. "</strong>
