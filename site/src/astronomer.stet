@@ -11,8 +11,8 @@ part proofs/astronomer
 data Route { months: List<Month> = [], decrees: Int = 0, detour: Int = 0 }
 
 // How many decrees it takes to turn the months at the start of `from` into those of `to`.
-spec fn decrees_apart(from: [Month], to: [Month]) -> Int {
-  claim result >= 0
+pub spec fn decrees_apart(from: [Month], to: [Month]) -> Int {
+  claim 0 <= result <= 99 * to.size
 
   last = to.size - 1
   if not 0 <= last < from.size { return 0 }

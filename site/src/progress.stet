@@ -134,6 +134,8 @@ pub fn Progress.best(self, number: WorldNumber) -> Int? {
 
 // Writes down what the present calendar has earned, so that it outlasts the next move.
 fn Record.keep_finish(edit self, number: WorldNumber, world: World) {
+  claim @months == old @months and @pins == old @pins
+
   @best = @best_result(number, world)
   if @best_calendar(world) is some(calendar) { @best_months = calendar.months }
 }
@@ -144,6 +146,26 @@ spec fn takes_at_least(world: World, decrees: Int) -> Bool {
     if calendar.custom == world.custom() and finishes(world, calendar) {
       calendar.decree_count() >= decrees
     }
+  }
+}
+
+spec fn Progress.has_recorded(self, number: Int, position: Position) -> Bool {
+  @calendar(number, position.calendar.custom) == position.calendar
+    and @records.get(number) is some(saved)
+    and saved.pins == position.pins.map(pin_on)
+}
+
+// The same festivals come back pinned, going by their feast and year.
+pub proof fn pins_come_back(progress: Progress, number: Int, world: World, recorded: Position) {
+  require recorded.sky == world.sky() and recorded.calendar.custom == world.custom()
+  require progress.has_recorded(number, recorded)
+  claim if progress.position(number, world) returns back {
+    (every pin in recorded.pins {
+      if world.occasions().has(pin) { back.pins.has(pin) }
+    })
+      and every pin in back.pins {
+        any made in recorded.pins { pin_on(made) == pin_on(pin) }
+      }
   }
 }
 
@@ -193,24 +215,13 @@ pub fn Progress.note(
     @best_calendar(number, world) == (if is_finish and is_beaten { some(calendar) } else { before })
   }
 
-  // The calendar comes back as it was recorded, and nothing else that's saved is touched.
-  claim if result { @calendar(number, calendar.custom) == calendar }
+  // The position is recorded as it is, and nothing else that's saved is touched.
+  claim if result { @has_recorded(number, next) }
   claim every other: Int {
     other == number or @records.get(other) == (old @records).get(other)
   }
 
   claim @last_world == old @last_world
-
-  // The same festivals come back pinned, going by their feast and year.
-  claim if result {
-    every occasion in world.occasions() {
-      is_pinned = @position(number, world).pins.has(occasion)
-      (if next.pins.has(occasion) { is_pinned })
-        and (if is_pinned {
-          any pin in next.pins { pin_on(pin) == pin_on(occasion) }
-        })
-    }
-  }
 
   if @position(number, world) != seen { return false }
   edit record = @records.get_or_insert(number, Record {})

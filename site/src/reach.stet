@@ -1,7 +1,10 @@
 // Which of a festival's gold days decrees could still put it on.
-import ./calendar { Calendar, Decree, most_change }
-import ./pins { Position, is_firm }
+import ./astronomer { decrees_apart, is_step, some_decree_is_nearer }
+import ./calendar { Calendar, Custom, Decree, Month, most_change, span }
+import ./pins { Position, is_firm, leaves_alone }
 import ./world { Occasion }
+
+part proofs/reach
 
 // Making these decrees in turn gives the goal, and none of them is refused.
 spec fn leads_to(position: Position, run: [Decree], goal: Calendar) -> Bool {
@@ -18,6 +21,19 @@ spec fn can_land_on(position: Position, occasion: Occasion, day: Int) -> Bool {
 
 // Whether a month could start on this day, with the first `fixed` months left alone.
 fn can_start_on(calendar: Calendar, fixed: Int, month: Int, start: Int) -> Bool {
+  require 0 <= fixed and 0 <= month < calendar.months.size
+  claim result == any goal: Calendar {
+    is_open(calendar, fixed, goal) and goal.start_of(month) == start
+  }
+
+  prove every goal: Calendar {
+    if is_open(calendar, fixed, goal) {
+      any leaps: Int { adds_up(calendar, fixed, month, goal.start_of(month), leaps) }
+    }
+  } by {
+    each_start_adds_up(calendar, fixed, month, goal)
+  }
+
   custom = calendar.custom
 
   // The months from here on have to fit the charted sky, and may be shortened to do so.
@@ -28,7 +44,12 @@ fn can_start_on(calendar: Calendar, fixed: Int, month: Int, start: Int) -> Bool 
   free = month - min(fixed, month)
   slide = start - calendar.start_of(month - free) - free * custom.month_days
   for leaps in 0..=free {
-    if (slide - leaps * custom.leap_days).abs() <= free * most_change { return true }
+    invariant every fewer in 0..leaps { not adds_up(calendar, fixed, month, start, fewer) }
+
+    if (slide - leaps * custom.leap_days).abs() <= free * most_change {
+      proof some_goal_starts_there(calendar, fixed, month, start, leaps)
+      return true
+    }
   }
 
   false
@@ -41,6 +62,7 @@ pub fn days_in_reach(position: Position, occasion: Occasion) -> List<Int> {
       == (position.sky.suits(occasion.needs, day) and can_land_on(position, occasion, day))
   }
 
+  proof runs_lead_to_open_calendars(position)
   (fixed, date) = (position.fixed_count(), occasion.date)
   var days = List<Int>()
   for day in 0..position.sky.charted_days {

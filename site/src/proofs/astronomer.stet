@@ -258,3 +258,26 @@ proof fn only_the_goal_is_blocked(calendar: Calendar, goal: Calendar) {
       and not leads_toward(:strike_leap, from[at], to[at])
   }
 }
+
+// The decree is allowed, is in a month that differs from the goal's, and leads nearer to it.
+pub spec fn is_step(calendar: Calendar, decree: Decree, goal: Calendar) -> Bool {
+  calendar.refusal(decree) is none
+    and goal.months.get(decree.month) != calendar.months.get(decree.month)
+    and decrees_apart(calendar.after(decree).months, goal.months)
+      < decrees_apart(calendar.months, goal.months)
+}
+
+pub proof fn some_decree_is_nearer(calendar: Calendar, goal: Calendar) {
+  require goal.custom == calendar.custom and calendar != goal
+  claim any decree: Decree { is_step(calendar, decree, goal) }
+
+  if is_blocked(calendar, goal, calendar.months.size) { only_the_goal_is_blocked(calendar, goal) }
+  prove every decree: Decree {
+    if calendar.refusal(decree) is none
+        and leads_toward(decree.act, calendar.months[decree.month], goal.months[decree.month]) {
+      is_step(calendar, decree, goal)
+    }
+  } by {
+    a_step_is_nearer(calendar, decree, goal, goal.months.size)
+  }
+}
