@@ -102,6 +102,7 @@ fn extend(
 
     spec before = extended
     for at, month in choices {
+      // Nothing is added but real extensions, and no day's route gets worse.
       invariant every end, longer in extended {
         is_extension(routes, custom, current, is_fixed, end, longer)
       }
@@ -303,10 +304,12 @@ pub fn advice(world: World, calendar: Calendar, fixed: Int = 0) -> Decree? {
 
   best = try best_calendar(world, calendar, fixed: fixed)
   for index, month in calendar.months {
+    // So far, every decree toward the best calendar has been refused.
     invariant is_blocked(calendar, best, index)
 
     acts = acts_toward(month, best.months[index])
     for at, act in acts {
+      // So has each that's been tried in this month.
       invariant every tried in acts[..at] {
         calendar.refusal(Decree { act: tried, month: index }) is not none
       }

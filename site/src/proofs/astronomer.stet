@@ -187,6 +187,8 @@ proof fn a_rival_is_matched_again(
 
   spec start = rival.months[..index].sum(span)
   spec month = rival.months[index]
+
+  // The rival fits the sky, so its next month wasn't skipped.
   prove start + span(month) <= current.custom.horizon()
 }
 

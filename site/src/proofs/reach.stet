@@ -31,6 +31,7 @@ proof fn some_run_leads_there(position: Position, goal: Calendar, distance: Int)
   claim any run: List<Decree> { run.size <= distance and leads_to(position, run, goal) }
 
   if position.calendar == goal {
+    // It takes no decrees to stay put.
     prove leads_to(position, [], goal)
   } else {
     some_decree_is_nearer(position.calendar, goal)
@@ -39,7 +40,6 @@ proof fn some_run_leads_there(position: Position, goal: Calendar, distance: Int)
         any run: List<Decree> { run.size <= distance and leads_to(position, run, goal) }
       }
     } by {
-      prove position.obstacle(decree) is none
       some_run_leads_there(position.after(decree), goal, distance - 1)
       prove every rest: List<Decree> {
         if rest.size < distance and leads_to(position.after(decree), rest, goal) {
@@ -108,7 +108,6 @@ proof fn each_start_adds_up(calendar: Calendar, fixed: Int, month: Int, goal: Ca
     goal.months[first_free..month].count(it => it.has_leap()),
   )
 
-  prove goal.months[..first_free] == calendar.months[..first_free]
   spans_are_bounded(goal.custom, goal.months[first_free..month])
   spans_are_bounded(goal.custom, goal.months[month..])
 }
