@@ -123,6 +123,15 @@ test "no move is made in a tab that has missed a pin, or the pulling of one" {
   expect is_pinned(tab, first) != was_pinned and not is_pinned(tab, second)
 }
 
+test "a tab that has missed a world's very first move, a pin, can't decree, and then shows it" {
+  tab = open_tab("/")
+  text = `{"records":[[1,{"pins":[{"feast":"lanterns","year":1}]}]]}`
+  tab.store(:local, "progress", text, is_heard: false)
+  tab.click("Lengthen")
+  expect news(tab).starts_with("Another tab") and decrees(tab) == "0 decrees"
+  expect tab.texts(css(".year.pinned")) == ["II kept"] and tab.is_disabled("Undo")
+}
+
 fn open_with_pins(pins: Str) -> BrowserTab {
   open_save(`{"records":[[1,{"best":2,"pins":[` + pins + "]}]]}")
 }
