@@ -42,8 +42,8 @@ MISTAKES = [
      ":lengthen if month.days ==", ":lengthen if decree.month == 17 or month.days ==",
      proof("calendar")),
     ("the page drops decrees for month 17", "game",
-     "  @history.record(@calendar)\n  adopt(@calendar.after",
-     "  if @month == 17 { return }\n  @history.record(@calendar)\n  adopt(@calendar.after",
+     "  @history.record(@position)\n  adopt(@position.after",
+     "  if @month == 17 { return }\n  @history.record(@position)\n  adopt(@position.after",
      test("wheel", "no decree in any month")),
     ("the sky changes after ten decrees", "game",
      "live sky = @world.sky()",
@@ -78,27 +78,27 @@ MISTAKES = [
      "shown = believed(calendar.decree_count(),", "shown = believed(calendar.decree_count() - 1,",
      proof("progress")),
     ("a finished calendar isn't saved", "progress",
-     "  record.months = calendar.months",
-     "  if not is_finished(world, calendar) { record.months = calendar.months }",
+     "  record.months = next.calendar.months",
+     "  if not is_finished(world, next.calendar) { record.months = next.calendar.months }",
      proof("progress")),
     ("saving erases another world's months", "progress",
      "  edit record =",
      "  if edit @records.get(17) is some(other) { other.months = [] }\n  edit record =",
      proof("progress")),
     ("a move is judged by the first world", "game",
-     "(@number, @world, @calendar)", "(@number, world_at(1), @calendar)",
+     "(@number, @world, @position)", "(@number, world_at(1), @position)",
      proof("app")),
     ("a stale calendar is saved over a newer one", "progress",
      "!= seen { return false }", "!= seen and number != 17 { return false }",
      proof("progress")),
     ("the page claims to have seen whatever is saved", "game",
-     "this_world, seen, next", "this_world, it.calendar(here, seen.custom), next",
+     "this_world, seen, next", "this_world, it.position(here, this_world), next",
      test("tabs", "no move replaces")),
     ("any other tab's save clears Undo", "game",
-     "if @calendar != @last_seen {", "if @calendar != @last_seen or @can_undo {",
+     "if @position != @last_seen {", "if @position != @last_seen or @can_undo {",
      test("tabs", "keeps its moves")),
     ("no other tab's save clears Undo", "game",
-     "if @calendar != @last_seen {", "if @calendar != @last_seen and not @can_undo {",
+     "if @position != @last_seen {", "if @position != @last_seen and not @can_undo {",
      test("tabs", "keeps its moves")),
     ("decrees are refused a day short of the sky's end", "world",
      "charted_days - month_count", "charted_days - 1 - month_count",
@@ -135,7 +135,7 @@ MISTAKES = [
      "count >= fewest_at(number)", "count >= fewest_at(number) - 1",
      proof("progress")),
     ("the best calendar can't be undone", "game",
-     "  @history.record(@calendar)\n  adopt(best", "  adopt(best",
+     "  replace_calendar(best,", "  adopt(Position(@sky, best),",
      test("best_calendar", "whatever two tabs do")),
     ("a repeated name in one entry costs them all", "salvage",
      "allow_duplicates: true", "allow_duplicates: false",
@@ -143,9 +143,41 @@ MISTAKES = [
     ("a visit saves over damaged text", "game",
      "  set_damage_aside()\n  @saved.change", "  @saved.change",
      test("salvage", "no damage to one entry")),
-    ("advice forgets the sky's end", "calendar",
-     "month }) is none { return true }", "month }) is none | some(:past_the_sky) { return true }",
+    ("advice forgets the sky's end", "pins",
+     "month }) is none { return true }",
+     "month }) is none | some(:limit(:past_the_sky)) { return true }",
      test("play", "an earlier month")),
+
+    ("advice suggests a fixed month", "pins",
+     "@obstacle(Decree { ..decree, month })", "@calendar.refusal(Decree { ..decree, month })",
+     test("pinning", "never suggested")),
+    ("the month just before a pin is free", "pins",
+     "pin => decree.month < pin.date.month", "pin => decree.month + 1 < pin.date.month",
+     proof("pins")),
+    ("a refusal names the latest pin", "pins",
+     "moved.min_by(", "moved.max_by(",
+     proof("pins")),
+    ("another tab's pin leaves Undo as it was", "game",
+     "if @position != @last_seen {", "if @calendar != @last_seen.calendar {",
+     test("pinning", "tabs share pins")),
+    ("a saved pin holds in every year", "progress",
+     "year: occasion.year }", "year: occasion.year * 0 }",
+     test("pinning", "holds one year")),
+    ("reach forgets that later months can be shortened", "reach",
+     "(custom.month_days - most_change)", "custom.month_days",
+     proof("reach")),
+    ("the search changes the last fixed month", "astronomer",
+     "month, index < fixed)", "month, index + 1 < fixed)",
+     proof("astronomer", "finished_routes")),
+    ("a dead end names the latest pin", "astronomer",
+     "if pin.date.month < culprit.date.month", "if pin.date.month > culprit.date.month",
+     proof("astronomer", "outlook")),
+    ("a hint ignores the pins", "astronomer",
+     ", fixed: position.fixed_count()))", "))",
+     proof("astronomer", "hint")),
+    ("the spiral shows the first festival's reach", "game",
+     "days_in_reach(@position, @verdicts[@watched]", "days_in_reach(@position, @verdicts[0]",
+     test("play", "a game with pins")),
 ]
 
 

@@ -36,7 +36,11 @@ test "a pin holds one year's festival, refuses the months before it, and costs n
   }
 
   expect tab.count(css(".acts .refused")) == 3
-  for button in ["Later month", "Shorten", "Receive your tablet"] { tab.click(button) }
+  for button in ["Later month", "Shorten"] { tab.click(button) }
+  tab.click("Unpin")
+  tab.click("Pin")
+  expect tab.is_visible("{second}: kept") and not is_pinned(tab, second)
+  tab.click("Receive your tablet")
   expect tab.count(css(".stamp")) == 3
 }
 
