@@ -28,27 +28,31 @@ It's written in Stet, whose pages are experimental. It has been tried only in Ch
 
 - **Days are whole, and numbered without gaps.** Every day from a calendar's first to its last has a date of its own, every date has a day, and the dates run in order.
 - **A decree never changes an earlier date.** It works at the end of its month, ahead of any leap month that follows it. Every day before that keeps its date, apart from the one that a shortened month gives up. Every later date slides by the same amount, apart from those of a leap month that's struck.
-- **A decree does just what it says,** and is refused exactly when it would break a limit that's listed below, or has no month or leap month to work on. One that's refused changes nothing. Any other adds one to the count of decrees, or takes one back. Where the charted sky ends, and the reason that's given for a refusal, are only tested.
+- **A decree does just what it says,** and is refused exactly when it would break a limit that's listed below, or has no month or leap month to work on. One that's refused changes nothing. Any other adds one to the count of decrees, or takes one back. Where the charted sky ends, and which limit a refusal names, are only tested. Pins refuse more, as below.
 - **A festival is kept exactly when all its needs hold on its day.** Otherwise its distance is to the nearest charted day on which they all do, and likewise for each need taken alone. Every festival is judged in every year in which it's held, under its world's sky whatever the calendar, and the world is finished exactly when all are kept. Which days have a given moon, season or market is only tested, against a model, and so is that no year is listed twice.
 - **No keeper can beat the astronomer.** The search finds the fewest decrees that finish a world, if any do. The page reads that number from a list in atlas.stet, so "No keeper could have done it in fewer decrees" also rests on a test, which compares all sixty with the search.
-- **Hints lead to the fewest decrees.** In a world that can be finished, there's a hint unless the calendar already finishes it in the fewest decrees. A hint is never refused, and always leaves the keeper nearer to such a calendar.
-- **Recording a move keeps its calendar exactly,** and touches no other world's record. It's refused, and changes nothing, exactly when the saved calendar isn't the one that the move was made from.
+- **A pinned festival is always kept, and no decree takes it off its day.** A festival can be pinned exactly when it's kept. Pins refuse every decree in a fixed month and no other, ahead of any other reason, and name the earliest pin that would move.
+- **A day is within reach exactly when** it suits the festival, and some run of decrees, none refused, would put the festival on it with the pins left in. Of those, the nearest on each side is picked.
+- **There's a dead end exactly when** there's a pin and no finish leaves the fixed months alone, and it names the earliest pin that would make it one alone. Otherwise the figure for the pins is the fewest decrees of any such finish.
+- **Hints lead to the fewest decrees, from any calendar and pins.** In a world that can be finished, there's a hint unless the calendar already finishes it in the fewest decrees. It's to pull the latest pin if the pins rule out every such calendar. Otherwise it's a decree that isn't refused, and leaves the keeper nearer to one that they allow.
+- **Recording a move keeps its calendar exactly,** and its pins by their feast and year, and touches no other world's record. It's refused, and changes nothing, exactly when the saved calendar or pins aren't the ones that the move was made from. A saved pin counts exactly when it's on a kept festival.
 - **A world's best calendar always finishes it,** whatever was saved. Recording a move replaces it exactly when the new calendar finishes the world in fewer decrees, or is the first to finish it. That every handler has a move judged by the world that it's saved under is proved on Stet's experimental model of pages.
 - **Recording never makes a best result worse.** It becomes the calendar's count of decrees if that calendar finishes the world in fewer than before, and otherwise stays as it was. No result is below the world's fewest decrees, and a saved one that isn't below them is never lost. That no honest finish falls below them rests on the test of the list in atlas.stet.
 - **A sound save is read just as it was written.** In a damaged one, each world that has a readable entry gets one, and only one that bears its number. Splitting the damaged text into its entries is only tested.
 
-**Checked at run time:** the search and the hints refuse a world in which a decree could remove a festival's date.
+**Checked at run time:** the search and the hints refuse a world in which a decree could remove a festival's date, and pins and reach refuse such a festival.
 
 **Only tested:**
 
 - **No decree moves the moon or the seasons that are drawn.** The sky is worked out from the world's number and the day's, and never sees the calendar. Every page test checks after each step that the page's sky is its world's. One makes two decrees in every month of three worlds, and checks that each day's moon, season and market stay as they were drawn.
 - All sixty worlds can be finished. In each, no decree can remove a festival's date, and no two festivals share a month or a feast.
 - All sixty are still the ones that people have saves for, which are in site/src/golden/worlds.txt. Don't change that file to suit the code.
-- That the buttons and keys make the decrees that they name, and that the page shows the months, verdicts and hints that the rules give. Long games are played beside a plain model, in play.tests.
+- That the buttons and keys make the decrees that they name, and that the page shows the months, verdicts, pins, reach, dead ends and hints that the rules give. Long games are played beside a plain model, in play.tests.
 - That the page records every move under the right world, changes its records in no other way, and gets them back from the browser's storage.
 - That damage to one entry costs no other world anything, that the desk says so, and that the old text is set aside. That's in salvage.tests.
 - That Best calendar brings back the best calendar, in any tab, and that a refusal suggests an earlier month exactly when one would accept the decree. Both are played beside models.
-- That a tab never saves over a calendar that it hasn't seen, and keeps its Undo until another tab changes that same calendar. That's in tabs.tests. A browser has no lock on its storage, so of two saves within a few milliseconds, one may still be lost.
+- That Start over and Best calendar pull every pin, and that Undo and Redo bring back calendar and pins together.
+- That a tab never saves over a calendar or pins that it hasn't seen, and keeps its Undo until another tab changes those. That's in tabs.tests and pinning.tests. A browser has no lock on its storage, so of two saves within a few milliseconds, one may still be lost.
 - The seals, all else that's drawn, undo, and fitting a phone.
 
 ## What's saved
@@ -56,7 +60,7 @@ It's written in Stet, whose pages are experimental. It has been tried only in Ch
 - Each world keeps its present calendar and pins, its best result, and its best calendar: of those that have finished it, the one with the fewest decrees, and the first in a tie. Bringing that back is a move like any other.
 - A saved calendar that finishes its world counts as a finish. An older save may have seals and no such calendar. Those seals stay, and the next finish becomes the best calendar even if it's worse.
 - A saved best calendar that doesn't fit or doesn't finish its world counts as none, and so does a result below the world's fewest decrees. Neither gets a message. An edited result that could have been earned is believed.
-- An older save has no pins. A saved pin on anything but a kept festival counts as none, with no message.
+- An older save has no pins. A saved pin on anything but a kept festival counts as none, with no message. A pin that isn't a feast's name and a year at all is damage to its entry.
 - Each world's entry stands or falls alone, and one that can't be read is dropped whole. A last world that can't be read means World 1. Text that isn't a save at all starts afresh. A save that's no longer JSON still counts as one if it has its `"records":[` and its closing `]}`, as the page writes them, so one that's been cut short usually doesn't. In each case the desk says so on opening, until the next save, which sets the old text aside as `progress.unread`.
 - Of two entries under one number, the first is kept, unless only the other has a calendar that fits that world. So if damage gives one entry another world's number, and its calendar fits there too, it may be taken for that world's.
 - To find saved finishes, Worlds has to make each far world whose calendar could beat its result. That takes about 15 ms for each, or a second if all were left unfinished with enough decrees.
@@ -68,6 +72,8 @@ It's written in Stet, whose pages are experimental. It has been tried only in Ch
 - The sky is charted for one season past the last year, and no decree may push the calendar beyond that. World 41 would take 11 decrees without that limit, and takes 12 with it.
 - A phase of the moon belongs to the one day during which the moon reaches it.
 - "2 days early" points to the nearest day that would do, and to the later one in a tie. That isn't always the cheapest day to aim for, or one that decrees can reach, and the Rules say that another will do.
+- A pin alone enables Start over, but not Best calendar, which stays disabled while the calendar is the best one.
+- A hint to unpin picks its festival just as a click would, so it also chooses the month before it.
 - Tabs share their calendars and pins. A move in a tab that has missed a change to either isn't made, and the tab shows the newer one and says why.
 
 ## The code
@@ -76,8 +82,8 @@ It's all in site/src, where a view's styles and tests are beside it.
 
 | | |
 |-|-|
-| Rules, with no vars or views | calendar, sky, world, verdict, astronomer, progress, salvage |
-| Why the search and the hints are right | proofs/astronomer |
+| Rules, with no vars or views | calendar, sky, world, verdict, pins, reach, astronomer, progress, salvage |
+| Why the search, the hints and reach are right | proofs/astronomer, proofs/reach |
 | The worlds | atlas, far_worlds |
 | State | game, keys |
 | The spiral | wheel, sky_chart, month_band, markers, hub, with geometry in spiral and stretch |
