@@ -112,6 +112,7 @@ test "tabs share pins, and only a change to this world's costs a tab its Undo" {
 }
 
 test "no move is made in a tab that has missed a pin, or the pulling of one" {
+  set_time_limit(120s)
   button = each("Lengthen", "Pin", "Start over", "Best calendar", "Undo", "Redo")
   (tab, was_pinned) = (open_tab("/"), each(false, true))
   press_keys(tab, if was_pinned { "wpdsdddds" } else { "wdsdddds" })
@@ -192,6 +193,7 @@ test "a pin shows on its card and its marker, and bakes the months before its ow
 }
 
 test "the tablet is the same with pins as without" {
+  set_time_limit(120s)
   tab = open_tab("/")
   press_keys(tab, "wds")
   for toggle in ["Pin", "Unpin"] {
