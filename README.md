@@ -13,6 +13,17 @@ There are sixty worlds: six that teach the game, and the rest made from their nu
 
 It's written in Stet, whose pages are experimental. It has been tried only in Chromium.
 
+## Open question
+
+**Should Clear from here pull the pins that are in its way, as Start over does?** Its ticket doesn't mention pins, and it's meant to save the keeper's good work. So for now it pulls none, and is refused where it would change a fixed month.
+
+## Clear from here
+
+- **Clear from here**, or the key C, repeals the decrees that stand in the chosen month and every later one. A leap month belongs to the month before it. If none stands there, the button is disabled and the key does nothing.
+- It's one move, which is saved, undone and redone, and can earn seals. The chosen month, the watched festival and the pins stay as they were.
+- It's refused whole if it would repeal a decree in a fixed month, even decrees that cancel out. The desk names the earliest pinned festival after the first of them. It can start from a fixed month, so long as all that it repeals is in free ones.
+- Otherwise it's refused whole if giving shortened months their days back would run the calendar off the charted sky. As with a decree, the button can still be pressed, so that the desk says why.
+
 ## Pins, reach and dead ends
 
 - **Pin**, or the key P, pins the watched festival to its day, in that year alone. Only a kept festival can be pinned, and a pin costs no decree and no seal.
