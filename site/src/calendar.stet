@@ -79,6 +79,17 @@ pub fn Calendar.decree_count(self) -> Int {
   @months.sum(month => decrees_between(Month { days: @custom.month_days }, month))
 }
 
+// How many decrees stand in this month and the later ones.
+pub fn Calendar.decrees_from(self, first: Int) -> Int {
+  require 0 <= first <= @months.size
+  claim result >= 0
+  claim (result == 0) == every index in first..@months.size {
+    @months[index].days == @custom.month_days and @months[index].leap_days == 0
+  }
+
+  @months[first..].sum(month => decrees_between(Month { days: @custom.month_days }, month))
+}
+
 pub fn Calendar.start_of(self, month: Int) -> Int {
   require 0 <= month <= @months.size
 
@@ -254,5 +265,38 @@ pub proof fn later_dates_slide(calendar: Calendar, decree: Decree, date: Date) {
     or (date.month == decree.month and date.is_leap and decree.act != :strike_leap)
   claim if calendar.day_of(date) is some(day) {
     calendar.after(decree).day_of(date) == day + calendar.custom.slide(decree.act)
+  }
+}
+
+// The calendar with no decree in this month or any later one. It's none if that would pass the
+// horizon, as it can when shortened months get their days back.
+pub fn Calendar.cleared_from(self, first: Int) -> Calendar? {
+  require 0 <= first <= @months.size
+  claim (result is none)
+    == (@start_of(first) + (@months.size - first) * @custom.month_days > @custom.horizon())
+
+  // Earlier months keep their decrees and their leap months, and all the others are plain.
+  claim if result is some(cleared) {
+    cleared.custom == @custom
+      and (every index in 0..first { cleared.months[index] == @months[index] })
+      and every index in first..@months.size {
+        cleared.months[index].days == @custom.month_days and cleared.months[index].leap_days == 0
+      }
+  }
+
+  // The count of decrees falls by just the number that stood there.
+  claim if result is some(cleared) {
+    cleared.decree_count() == @decree_count() - @decrees_from(first)
+  }
+
+  plain = List.filled(@months.size - first, Month { days: @custom.month_days })
+  Calendar.with_months(@custom, @months[..first] + plain)
+}
+
+// Clearing changes no date before its month, not even in a leap month just ahead of it.
+pub proof fn clearing_keeps_earlier_dates(calendar: Calendar, first: Int, day: Int) {
+  require 0 <= first <= calendar.months.size and 0 <= day < calendar.start_of(first)
+  claim if calendar.cleared_from(first) is some(cleared) {
+    cleared.date_of(day) == calendar.date_of(day)
   }
 }

@@ -76,3 +76,18 @@ test "only months that decrees could have made are a calendar" {
     each(Month { days: 7 }, Month { days: 10, leap_days: 1 }, Month { days: 10, leap_days: 7 })
   expect Calendar.with_months(custom, List.filled(4, wrong)) is none
 }
+
+test "clearing repeals a month's own leap month, but not the one ahead of it" {
+  calendar =
+    enacted([(:insert_leap, 0), (:shorten, 1), (:shorten, 1), (:insert_leap, 1), (:lengthen, 3)])
+  expect [0, 1, 2, 3].map(month => calendar.decrees_from(month)) == [5, 4, 1, 1]
+  expect calendar.cleared_from(1) == enacted([(:insert_leap, 0)])
+  expect calendar.cleared_from(0) == enacted([])
+}
+
+test "clearing may take a calendar to the horizon, but not past it" {
+  full: List<(Act, Int)> = [(:insert_leap, 0), (:insert_leap, 1), (:lengthen, 1)]
+  expect enacted(full + [(:shorten, 3)]).cleared_from(2) == enacted(full)
+  overfull = enacted(full + [(:shorten, 3), (:lengthen, 0)])
+  expect overfull.cleared_from(2) is none and overfull.cleared_from(1) is not none
+}
