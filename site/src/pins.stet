@@ -13,7 +13,7 @@ pub type Position {
   // A pinned festival is always kept.
   claim every pin in @pins { keeps(@sky, @calendar, pin) and is_firm(@calendar, pin) }
 
-// Why a decree is refused.
+// Why a decree, or the clearing of some, is refused.
 pub type Obstacle = pin(Occasion) | limit(Refusal)
 
 // No decree in the festival's own month can take away its date.
@@ -113,4 +113,55 @@ pub fn Position.after(self, decree: Decree) -> Position {
   var next = self
   if @obstacle(decree) is none { _ = next.calendar.enact(decree) }
   next
+}
+
+// Why the calendar can't be cleared from this month on. To repeal a decree is to reverse it, so a
+// fixed month refuses that too.
+pub fn Position.obstacle_to_clearing(self, first: Int) -> Obstacle? {
+  require 0 <= first <= @calendar.months.size
+
+  spec plain = Month { days: @calendar.custom.month_days }
+
+  // It's allowed exactly when it changes no fixed month, and stays within the charted sky.
+  claim (result is none)
+    == ((every month in first..@fixed_count() { @calendar.months[month] == plain })
+      and @calendar.cleared_from(first) is not none)
+
+  // A pin comes ahead of the sky, and it's the earliest that has a repealed decree before it.
+  claim every held in @pins {
+    if any month in first..held.date.month { @calendar.months[month] != plain } {
+      result is some(:pin(named)) and named.date.month <= held.date.month
+    }
+  }
+
+  claim if result is some(:pin(named)) {
+    @pins.has(named) and any month in first..named.date.month { @calendar.months[month] != plain }
+  }
+
+  repealed = @calendar.decrees_from(first)
+  blocking = @pins.filter(pin => @calendar.decrees_from(pin.date.month) < repealed)
+  if blocking.min_by(pin => pin.date.month) is some(pin) { return :pin(pin) }
+  if @calendar.cleared_from(first) is none { return :limit(:past_the_sky) }
+  none
+}
+
+// The position as it would be after clearing. If that's refused, it changes nothing.
+pub fn Position.cleared_from(self, first: Int) -> Position {
+  require 0 <= first <= @calendar.months.size
+  claim result.sky == @sky and result.pins == @pins
+  claim if @obstacle_to_clearing(first) is none {
+    @calendar.cleared_from(first) == result.calendar
+  } else {
+    result.calendar == @calendar
+  }
+
+  // No clearing changes a fixed month, or takes a pinned festival off its day.
+  claim leaves_alone(@calendar, @fixed_count(), result.calendar.months)
+  claim every pin in @pins {
+    result.calendar.day_of(pin.date) == @calendar.day_of(pin.date)
+  }
+
+  if @obstacle_to_clearing(first) is not none { return self }
+  calendar = @calendar.cleared_from(first) else panic("a clearing that's allowed passes the sky")
+  Position { ..self, calendar }
 }

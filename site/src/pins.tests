@@ -41,3 +41,22 @@ test "no run of decrees moves a pinned festival" (decrees: List<(Act, u8)>) {
   for (act, month) in decrees { position = position.after(Decree { act, month: month % 8 }) }
   expect position.pins == [second] and position.calendar.day_of(second.date) == 53
 }
+
+test "clearing is refused for the earliest pin after a repealed decree, and keeps every pin" {
+  settled: List<(Act, Int)> = [(:lengthen, 0), (:shorten, 1)]
+  var position = position_after(settled + [(:insert_leap, 5)])
+  for occasion in each([first, second], [second, first]) { expect position.pin(occasion) }
+  expect position.obstacle_to_clearing(0) == :pin(first)
+  expect position.obstacle_to_clearing(1) == :pin(second)
+  expect position.cleared_from(each(0, 1)) == position
+
+  // Months 2 to 4 are fixed too, but have nothing to repeal.
+  cleared = position.cleared_from(each(2, 5))
+  expect cleared.calendar == position_after(settled).calendar and cleared.pins == position.pins
+}
+
+test "decrees in fixed months aren't cleared even if they cancel out" {
+  var position = position_after([(:lengthen, 2), (:shorten, 3)])
+  expect position.pin(second)
+  expect position.obstacle_to_clearing(2) == :pin(second)
+}
