@@ -109,6 +109,9 @@ pub view Tools() {
     >
       <Icon name={icons.eraser}/>"Start over"
     </button>
+    <button class="ghost small" disabled={not game.has_decrees_to_clear} on.click={game.clear_from_here()}>
+      <Icon name={icons.scissors}/>"Clear from here"
+    </button>
     if game.best_calendar is some(best) {
       <button class="ghost small" disabled={best == game.calendar} on.click={game.restore_best()}>
         <Icon name={icons.award}/>"Best calendar"

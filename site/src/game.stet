@@ -52,6 +52,7 @@ pub live is_won = is_finished(@world, @calendar)
 pub live seals = astronomer.seals(@calendar.decree_count(), @fewest)
 pub live reach = days_in_reach(@position, @verdicts[@watched].occasion)
 pub live outlook = astronomer.outlook(@world, @position)
+pub live has_decrees_to_clear = @calendar.decrees_from(@month) > 0
 pub live can_undo = @history.can_undo()
 pub live can_redo = @history.can_redo()
 
@@ -159,6 +160,18 @@ pub fn redo_move() {
 
 pub fn start_over() {
   replace_calendar(Calendar(@calendar.custom), "Every decree is repealed.")
+}
+
+pub fn clear_from_here() {
+  if not @has_decrees_to_clear { return }
+  if @position.obstacle_to_clearing(@month) is some(obstacle) {
+    @news = words.clearing_refusal(@calendar, @month, obstacle)
+    return
+  }
+
+  headline = words.clearing_report(@world, @month, @calendar.decrees_from(@month))
+  @history.record(@position)
+  adopt(@position.cleared_from(@month), headline)
 }
 
 pub fn restore_best() {

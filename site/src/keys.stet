@@ -1,7 +1,7 @@
 import widgets/shortcuts { Command }
 import ./game
 
-pub type Move = earlier | later | lengthen | shorten | leap | pin | undo | redo | hint
+pub type Move = earlier | later | lengthen | shorten | leap | clear | pin | undo | redo | hint
 
 pub const commands: List<Command<Move>> = [
   Command { id: Move.earlier, label: "Earlier month", keys: "a" },
@@ -9,6 +9,7 @@ pub const commands: List<Command<Move>> = [
   Command { id: Move.lengthen, label: "Lengthen", keys: "w" },
   Command { id: Move.shorten, label: "Shorten", keys: "s" },
   Command { id: Move.leap, label: "Leap month, or strike it", keys: "e" },
+  Command { id: Move.clear, label: "Clear from here", keys: "c" },
   Command { id: Move.pin, label: "Pin, or unpin", keys: "p" },
   Command { id: Move.hint, label: "Hint", keys: "h" },
   Command { id: Move.undo, label: "Undo", keys: "mod+z" },
@@ -22,6 +23,7 @@ pub fn run(move: Move) {
     :lengthen => game.proclaim(:lengthen)
     :shorten => game.proclaim(:shorten)
     :leap => game.toggle_leap()
+    :clear => game.clear_from_here()
     :pin => game.toggle_pin()
     :undo => game.undo_move()
     :redo => game.redo_move()

@@ -1,6 +1,6 @@
 // How the page names months, dates and distances.
 import ./astronomer { Outlook }
-import ./calendar { Decree, Refusal }
+import ./calendar { Calendar, Decree, Refusal, span }
 import ./pins { Obstacle, Position }
 import ./reach { nearest_each_side }
 import ./sky { Need }
@@ -37,12 +37,28 @@ table refusal_reason(refusal: Refusal) -> Str {
 
 pub fn refusal_report(position: Position, decree: Decree, obstacle: Obstacle) -> Text {
   match obstacle {
-    :pin(occasion) => "That would move {occasion_title(occasion)}, which is pinned."
+    :pin(occasion) => pin_refusal("move", occasion)
     :limit(refusal) => {
       has_advice = refusal is :too_long | :too_short and position.accepts_earlier(decree)
       refusal_reason(refusal) + (if has_advice { " Try an earlier one." } else { "" })
     }
   }
+}
+
+pub fn clearing_refusal(calendar: Calendar, first: Int, obstacle: Obstacle) -> Text {
+  match obstacle {
+    :pin(occasion) => {
+      // Decrees that cancel out don't move the festival, but its pin has fixed their months.
+      between = calendar.months[first..occasion.date.month]
+      cancel_out = between.sum(span) == between.size * calendar.custom.month_days
+      pin_refusal(if cancel_out { "change the months before" } else { "move" }, occasion)
+    }
+    :limit(refusal) => refusal_reason(refusal)
+  }
+}
+
+fn pin_refusal(deed: Str, occasion: Occasion) -> Text {
+  "That would {deed} {occasion_title(occasion)}, which is pinned."
 }
 
 pub fn days(count: Int) -> Text { count.with_noun("day", "days") }
@@ -56,6 +72,10 @@ pub fn decrees(count: Int) -> Text { count.with_noun("decree", "decrees") }
 
 pub fn slide_report(slide: Int) -> Text {
   "Every later date slides {days(slide.abs())} {if slide > 0 { "on" } else { "back" }}."
+}
+
+pub fn clearing_report(world: World, first: Int, count: Int) -> Text {
+  "{count.with_noun("decree is", "decrees are")} repealed, from {month_title(world, first)} on."
 }
 
 pub fn counsel(world: World, decree: Decree) -> Text {
