@@ -299,4 +299,10 @@ pub proof fn clearing_keeps_earlier_dates(calendar: Calendar, first: Int, day: I
   claim if calendar.cleared_from(first) is some(cleared) {
     cleared.date_of(day) == calendar.date_of(day)
   }
+
+  if calendar.cleared_from(first) is some(cleared) and calendar.date_of(day) is some(date) {
+    prove date.month < first
+    prove cleared.months[..date.month] == calendar.months[..date.month]
+    each_date_has_its_own_day(cleared, date)
+  }
 }

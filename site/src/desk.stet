@@ -109,7 +109,11 @@ pub view Tools() {
     >
       <Icon name={icons.eraser}/>"Start over"
     </button>
-    <button class="ghost small" disabled={not game.has_decrees_to_clear} on.click={game.clear_from_here()}>
+    <button
+      class="ghost small"
+      disabled={not game.has_decrees_to_clear}
+      on.click={game.clear_from_here()}
+    >
       <Icon name={icons.scissors}/>"Clear from here"
     </button>
     if game.best_calendar is some(best) {

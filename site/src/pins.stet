@@ -138,9 +138,12 @@ pub fn Position.obstacle_to_clearing(self, first: Int) -> Obstacle? {
     @pins.has(named) and any month in first..named.date.month { @calendar.months[month] != plain }
   }
 
-  repealed = @calendar.decrees_from(first)
-  blocking = @pins.filter(pin => @calendar.decrees_from(pin.date.month) < repealed)
-  if blocking.min_by(pin => pin.date.month) is some(pin) { return :pin(pin) }
+  usual = Month { days: @calendar.custom.month_days }
+  if @calendar.months[first..].find_where(month => month != usual) is some(skipped) {
+    blocking = @pins.filter(pin => first + skipped < pin.date.month)
+    if blocking.min_by(pin => pin.date.month) is some(pin) { return :pin(pin) }
+  }
+
   if @calendar.cleared_from(first) is none { return :limit(:past_the_sky) }
   none
 }
