@@ -42,3 +42,6 @@ h3 small { color: inherit; font-size: min(1rem, 3.4vw); font-weight: 400 }
 
 .news { min-height: 2.6em; margin: 0.45rem 0 0; font-size: 0.875rem; line-height: 1.3; text-align: center; align-content: center }
 .tools { display: flex; flex-wrap: wrap; justify-content: center }
+
+/* These stay side by side when the row wraps. */
+.pair { display: flex; flex-wrap: wrap; justify-content: center }
