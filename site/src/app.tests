@@ -38,6 +38,13 @@ test "the rules explain reach, pins and dead ends, and list the key for a pin" {
   expect tab.has_text(css(".keys"), "Pin, or unpin")
 }
 
+test "the rules explain Clear from here, and list its key" {
+  tab = open_tab("/")
+  tab.click("Rules")
+  expect tab.has_text(css(".help"), "Clear from here, or the key C, repeals")
+  expect tab.has_text(css(".keys"), "Clear from here")
+}
+
 test "the almanac gives the world's lengths" {
   expect open_tab("/").texts(css(".almanac li")) == [
     "The sun takes 44 days, and a plain year 40.",

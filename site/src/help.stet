@@ -59,6 +59,12 @@ pub view Help(on.close) {
       "so the astronomer may ask you to unpin."
     </p>
     <p>
+      <strong>"Keep the good part. "</strong>
+      "Clear from here, or the key C, repeals the decrees in the chosen month and every later one. "
+      "One Undo brings them back. It pulls no pin, and is refused if it would change a baked month, "
+      "or run the calendar off the charted sky."
+    </p>
+    <p>
       <strong>"Use few decrees. "</strong>
       "One that you reverse costs nothing. Your tablet has three seals for the fewest possible, "
       "and two if you come within two."
