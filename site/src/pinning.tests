@@ -113,7 +113,7 @@ test "tabs share pins, and only a change to this world's costs a tab its Undo" {
 
 test "no move is made in a tab that has missed a pin, or the pulling of one" {
   set_time_limit(120s)
-  button = each("Lengthen", "Pin", "Start over", "Best calendar", "Undo", "Redo")
+  button = each("Lengthen", "Pin", "Start over", "Clear from here", "Best calendar", "Undo", "Redo")
   (tab, was_pinned) = (open_tab("/"), each(false, true))
   press_keys(tab, if was_pinned { "wpdsdddds" } else { "wdsdddds" })
   for step in ["Shorten", "Undo"] { tab.click(step) }

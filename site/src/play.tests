@@ -51,6 +51,20 @@ fn Model.press(edit self, key: Str, month: Int) {
   @move_to(next, copy @pins)
 }
 
+// Returns how many decrees it repeals, which is none if it's refused.
+fn Model.clear(edit self, first: Int) -> Int {
+  var next = copy @changes, repealed = 0
+  for month in first..next.size {
+    if next[month] == Change {} { continue }
+    if @pins.any(pinned => month < pinned) { return 0 }
+    repealed += next[month].days.abs() + (if next[month].has_leap { 1 } else { 0 })
+    next[month] = Change {}
+  }
+
+  if repealed > 0 { @move_to(next, copy @pins) }
+  if @changes == next { repealed } else { 0 }
+}
+
 fn Model.accepts(self, key: Str, month: Int) -> Bool {
   var trial = copy self
   trial.press(key, month)
@@ -376,4 +390,58 @@ test "the page agrees with the model through a game with pins, which hints then 
   check_page(tab, model)
   tab.click("Receive your tablet")
   expect tab.count(css(".stamp")) == 3
+}
+
+// Clears from this month, and then undoes and redoes that. Returns false if nothing was repealed.
+fn check_clearing(tab: BrowserTab, edit model: Model, month: Int) -> Bool {
+  choose_month(tab, month)
+  has_decrees = model.changes[month..].any(it => it != Change {})
+  expect tab.is_enabled("Clear from here") == has_decrees
+  before = news(tab)
+  tab.press("c")
+  repealed = model.clear(month)
+  check_page(tab, model)
+  if repealed == 0 {
+    expect if has_decrees { news(tab).starts_with("That would") } else { news(tab) == before }
+    return false
+  }
+
+  count = if repealed == 1 { "1 decree is" } else { "{repealed} decrees are" }
+  expect news(tab).starts_with("{count} repealed, from {tab.name_of(css(month_tile(month)))} on.")
+  tab.press("ctrl+z")
+  model.undo()
+  check_page(tab, model)
+  tab.press("ctrl+shift+z")
+  model.redo()
+  check_page(tab, model)
+  true
+}
+
+test "the page agrees with the model when it's cleared, among random decrees and pins" {
+  set_time_limit(240s)
+  number = each(1, 3, 6)
+  tab = open_world(number)
+  tab.set_frame_rate(2)
+  var model = Model(world_at(number)), rng = random.new(number), cleared = List<Bool>()
+  for _ in 0..12 {
+    for _ in 0..4 {
+      (month, key) = (rng.below(model.changes.size), ["w", "s", "e"][rng.below(3)])
+      choose_month(tab, month)
+      tab.press(key)
+      model.press(key, month)
+    }
+
+    kept = model.all_held().filter(it => model.standing(it.festival, it.year) == "kept")
+    if not kept.is_empty() and rng.below(2) == 0 {
+      // There's one pin at most, so that some months stay free.
+      toggled = model.pinned().first() else kept[rng.below(kept.size)]
+      watch(tab, toggled.title)
+      tab.press("p")
+      model.toggle_pin(toggled)
+    }
+
+    cleared.push(check_clearing(tab, edit model, rng.below(model.changes.size)))
+  }
+
+  expect cleared.has(true) and cleared.has(false)
 }

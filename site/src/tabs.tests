@@ -4,7 +4,7 @@ import json
 import random
 import test_tabs { BrowserTab, css, open_tab }
 import ./calendar { Month }
-import ./helpers { press_keys, travel }
+import ./helpers { decrees, press_keys, travel }
 import ./progress { Progress, Record }
 
 with test_tabs
@@ -115,4 +115,20 @@ test "the best calendar doesn't replace one that its tab hasn't seen either" {
   expect tab.is_disabled("Undo") and not tab.is_visible("Receive your tablet")
   tab.click("Best calendar")
   expect tab.is_visible("Receive your tablet")
+}
+
+test "clearing reaches another tab, and doesn't replace a calendar that its own hasn't seen" {
+  (tab, twin) = (open_tab("/"), open_tab("/"))
+  press_keys(twin, "wdwdw")
+  press_keys(tab, "ddc")
+  expect decrees(twin) == "2 decrees" and twin.is_disabled("Clear from here")
+  expect twin.is_disabled("Undo") and tab.is_enabled("Undo")
+  var progress = saved_progress(tab)
+  progress.records[1].months[7].days = 8
+  tab.store(:local, "progress", json.encode(progress), is_heard: false)
+  press_keys(tab, "ac")
+  expect saved_progress(tab) == progress and tab.has_text(css(".news"), "Another tab")
+  expect tab.is_disabled("Undo")
+  tab.press("c")
+  expect tab.texts(css(".news")) == ["3 decrees are repealed, from Reed I on."]
 }
