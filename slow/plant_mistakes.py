@@ -178,6 +178,26 @@ MISTAKES = [
     ("the spiral shows the first festival's reach", "game",
      "days_in_reach(@position, @verdicts[@watched]", "days_in_reach(@position, @verdicts[0]",
      test("play", "a game with pins")),
+
+    ("clearing counts months and not decrees", "calendar",
+     "@months[first..].sum(month => decrees_between(Month { days: @custom.month_days }, month))",
+     "@months[first..].count(month => month != Month { days: @custom.month_days })",
+     proof("calendar", "cleared_from")),
+    ("clearing passes the pin just after a decree", "pins",
+     "first + skipped < pin", "first + skipped + 1 < pin",
+     proof("pins", "obstacle_to_clearing")),
+    ("clearing is refused from any fixed month", "pins",
+     "first + skipped < pin", "first + skipped * 0 < pin",
+     proof("pins", "obstacle_to_clearing")),
+    ("clearing can't be undone", "game",
+     "  @history.record(@position)\n  adopt(@position.cleared_from", "  adopt(@position.cleared_from",
+     test("play", "cleared")),
+    ("clearing pulls the pins", "game",
+     "adopt(@position.cleared_from(@month),", "adopt(Position(@sky, @position.cleared_from(@month).calendar),",
+     test("play", "cleared")),
+    ("clearing nothing is a move", "game",
+     "  if not @has_decrees_to_clear { return }\n", "",
+     test("clearing", "nothing to repeal")),
 ]
 
 
