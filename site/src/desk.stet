@@ -115,7 +115,7 @@ pub view Tools() {
         disabled={not game.has_decrees_to_clear}
         on.click={game.clear_from_here()}
       >
-        <Icon name={icons.scissors}/>"Clear from here"
+        <Icon name={icons.brush_cleaning}/>"Clear from here"
       </button>
     </div>
     if game.best_calendar is some(best) {
