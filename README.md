@@ -43,6 +43,8 @@ It's written in Stet, whose pages are experimental. It has been tried only in Ch
 - **A festival is kept exactly when all its needs hold on its day.** Otherwise its distance is to the nearest charted day on which they all do, and likewise for each need taken alone. Every festival is judged in every year in which it's held, under its world's sky whatever the calendar, and the world is finished exactly when all are kept. Which days have a given moon, season or market is only tested, against a model, and so is that no year is listed twice.
 - **No keeper can beat the astronomer.** The search finds the fewest decrees that finish a world, if any do. The page reads that number from a list in atlas.stet, so "No keeper could have done it in fewer decrees" also rests on a test, which compares all sixty with the search.
 - **A pinned festival is always kept, and no decree takes it off its day.** A festival can be pinned exactly when it's kept. Pins refuse every decree in a fixed month and no other, ahead of any other reason, and name the earliest pin that would move.
+- **Clearing changes no date before the chosen month.** Earlier months keep their decrees and leap months, all the others become plain, and the count of decrees falls by just the number that stood in those.
+- **Clearing never moves a pinned festival, or pulls a pin.** It's refused, and changes nothing, exactly when it would change a fixed month or pass the end of the charted sky. A pin comes first, and it's the earliest with a repealed decree before it.
 - **A day is within reach exactly when** it suits the festival, and some run of decrees, none refused, would put the festival on it with the pins left in. Of those, the nearest on each side is picked.
 - **There's a dead end exactly when** there's a pin and no finish leaves the fixed months alone, and it names the earliest pin that would make it one alone. Otherwise the figure for the pins is the fewest decrees of any such finish.
 - **Hints lead to the fewest decrees, from any calendar and pins.** In a world that can be finished, there's a hint unless the calendar already finishes it in the fewest decrees. It's to pull the latest pin if the pins rule out every such calendar. Otherwise it's a decree that isn't refused, and leaves the keeper nearer to one that they allow.
@@ -63,6 +65,7 @@ It's written in Stet, whose pages are experimental. It has been tried only in Ch
 - That damage to one entry costs no other world anything, that the desk says so, and that the old text is set aside. That's in salvage.tests.
 - That Best calendar brings back the best calendar, in any tab, and that a refusal suggests an earlier month exactly when one would accept the decree. Both are played beside models.
 - That Start over and Best calendar pull every pin, and that Undo and Redo bring back calendar and pins together.
+- That Clear from here starts from the chosen month, that the desk gives the number repealed or the reason for a refusal, and that one Undo brings back exactly the calendar and pins. That's in clearing.tests, and beside the model in play.tests.
 - That a tab never saves over a calendar or pins that it hasn't seen, and keeps its Undo until another tab changes those. That's in tabs.tests and pinning.tests. A browser has no lock on its storage, so of two saves within a few milliseconds, one may still be lost.
 - The seals, all else that's drawn, undo, and fitting a phone.
 
