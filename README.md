@@ -35,25 +35,27 @@ It's written in Stet, whose pages are experimental. It has been tried only in Ch
 
 ## The rules that it keeps
 
-**Proved,** for every world, calendar and decree, of calls that don't panic:
+**Proved,** for every world, calendar and decree. The proofs are about the rules that the page calls. They don't cover what it draws, what reaches the browser's storage, or a call that stops with an error.
 
 - **Days are whole, and numbered without gaps.** Every day from a calendar's first to its last has a date of its own, every date has a day, and the dates run in order.
 - **A decree never changes an earlier date.** It works at the end of its month, ahead of any leap month that follows it. Every day before that keeps its date, apart from the one that a shortened month gives up. Every later date slides by the same amount, apart from those of a leap month that's struck.
-- **A decree does just what it says,** and is refused exactly when it would break a limit that's listed below, or has no month or leap month to work on. One that's refused changes nothing. Any other adds one to the count of decrees, or takes one back. Where the charted sky ends, and which limit a refusal names, are only tested. Pins refuse more, as below.
-- **A festival is kept exactly when all its needs hold on its day.** Otherwise its distance is to the nearest charted day on which they all do, and likewise for each need taken alone. Every festival is judged in every year in which it's held, under its world's sky whatever the calendar, and the world is finished exactly when all are kept. Which days have a given moon, season or market is only tested, against a model, and so is that no year is listed twice.
-- **No keeper can beat the astronomer.** The search finds the fewest decrees that finish a world, if any do. The page reads that number from a list in atlas.stet, so "No keeper could have done it in fewer decrees" also rests on a test, which compares all sixty with the search.
+- **A decree does just what it says,** and adds one to the count of decrees or takes one back. Pins aside, it's refused exactly when it would break a limit under "Where the brief was silent", or has no month or leap month to work on. It then changes nothing. Where the charted sky ends, and which limit a refusal names, are only tested.
+- **A festival is kept exactly when all its needs hold on its day.** Otherwise its distance is to the nearest charted day on which they all do. Each need's own distance is found the same way.
+- **A world is finished exactly when every festival is kept,** in every year in which it's held. The sky that judges them is the world's, whatever the calendar. Which days have a given moon, season or market is only tested, and so is that no year is listed twice.
+- **No keeper can beat the astronomer.** The astronomer's search finds the fewest decrees that finish a world, if any do. The page takes that number from a list in atlas.stet, and it's only tested that the list agrees with the search, for all sixty worlds. "No keeper could have done it in fewer decrees", the seals and the best results all rest on that test.
 - **A pinned festival is always kept, and no decree takes it off its day.** A festival can be pinned exactly when it's kept. Pins refuse every decree in a fixed month and no other, ahead of any other reason, and name the earliest pin that would move.
-- **Clearing changes no date before the chosen month.** Earlier months keep their decrees and leap months, all the others become plain, and the count of decrees falls by just the number that stood in those.
-- **Clearing never moves a pinned festival, or pulls a pin.** It's refused, and changes nothing, exactly when it would change a fixed month or pass the end of the charted sky. A pin comes first, and it's the earliest with a repealed decree before it.
+- **Clearing changes no date before the chosen month.** Earlier months keep their decrees and leap months, and the rest become plain. The count of decrees falls by just the number repealed.
+- **Clearing never moves a pinned festival, or pulls a pin.** It's refused, and changes nothing, exactly when it would change a fixed month or pass the end of the charted sky. If both, the refusal names a pin. The pin named is the earliest with a decree to repeal before it.
 - **A day is within reach exactly when** it suits the festival, and some run of decrees, none refused, would put the festival on it with the pins left in. Of those, the nearest on each side is picked.
-- **There's a dead end exactly when** there's a pin and no finish leaves the fixed months alone, and it names the earliest pin that would make it one alone. Otherwise the figure for the pins is the fewest decrees of any such finish.
-- **Hints lead to the fewest decrees, from any calendar and pins.** In a world that can be finished, there's a hint unless the calendar already finishes it in the fewest decrees. It's to pull the latest pin if the pins rule out every such calendar. Otherwise it's a decree that isn't refused, and leaves the keeper nearer to one that they allow.
-- **Recording a move keeps its calendar exactly,** and its pins by their feast and year, and touches no other world's record. It's refused, and changes nothing, exactly when the saved calendar or pins aren't the ones that the move was made from. A saved pin counts exactly when it's on a kept festival.
-- **A world's best calendar always finishes it,** whatever was saved. Recording a move replaces it exactly when the new calendar finishes the world in fewer decrees, or is the first to finish it. That every handler has a move judged by the world that it's saved under is proved on Stet's experimental model of pages.
-- **Recording never makes a best result worse.** It becomes the calendar's count of decrees if that calendar finishes the world in fewer than before, and otherwise stays as it was. No result is below the world's fewest decrees, and a saved one that isn't below them is never lost. That no honest finish falls below them rests on the test of the list in atlas.stet.
-- **A sound save is read just as it was written.** In a damaged one, each world that has a readable entry gets one, and only one that bears its number. Splitting the damaged text into its entries is only tested.
+- **There's a dead end exactly when** there's a pin, and every finish would change a fixed month. It names the earliest pin that alone rules out every finish. Otherwise "With these pins it can be done in…" gives the fewest decrees that the pins allow.
+- **Hints lead to the fewest decrees, from any calendar and pins.** In a world that can be finished, there's a hint until it's finished in the fewest. If the pins rule that out, the hint is to pull the latest pin. Otherwise it's a decree that isn't refused, and that brings such a finish nearer.
+- **Recording a move keeps its calendar exactly,** and touches no other world's record. It's refused, and changes nothing, exactly when the recorded calendar or pins aren't the ones that the move was made from.
+- **A recorded move loses none of its pins,** and a saved pin counts only on a kept festival. That no other festival or year comes back pinned is only tested.
+- **A world's best calendar always finishes it,** whatever was saved. A move replaces it exactly when the new calendar finishes the world in fewer decrees, or is the first to finish it. The page always judges a move by the world that it's saved under, though that proof uses Stet's experimental model of pages.
+- **A move never makes a best result worse.** A finish in fewer decrees becomes the best result, and nothing else changes it. A saved result counts unless it's below the world's fewest decrees.
+- **Of the entries found in a damaged save, no world gets one with another's number,** and each world that has a readable one gets one. Noticing the damage, finding the entries and handing them to the page are only tested. Damage that still reads as a save goes unnoticed, as REVIEWS.md shows.
 
-**Checked at run time:** the search and the hints refuse a world in which a decree could remove a festival's date, and pins and reach refuse such a festival.
+**Checked at run time:** the search, hints, pins and reach stop with an error if a decree could remove the date of a festival that they work on.
 
 **Only tested:**
 
