@@ -1,0 +1,65 @@
+// Where things are on the page, which takes Chromium.
+import test_tabs { BoundingBox, BrowserTab, css, wait }
+import ./helpers { decrees, open_world, press_keys }
+
+with test_tabs
+
+const tools: List<Text> = ["Undo", "Redo", "Start over", "Clear from here", "Best calendar", "Hint"]
+
+fn open_sized(number: Int, size: (Int, Int)) -> BrowserTab {
+  tab = open_world(number)
+  tab.set_frame_rate(2)
+  tab.resize(size.0, size.1)
+  tab
+}
+
+// Where the six buttons are on the page, however far it's scrolled.
+fn places(tab: BrowserTab) -> List<BoundingBox> {
+  top = tab.bounding_box(css(".page")).y
+  tab.bounding_boxes(css(".tools button")).map(box => BoundingBox { ..box, y: box.y - top })
+}
+
+// Presses a button, and a second later presses whatever is then on the same spot.
+fn press_twice(tab: BrowserTab, label: Str) {
+  tab.hover(label)
+  for _ in 0..2 {
+    tab.pointer_down()
+    tab.pointer_up()
+    wait(1s)
+  }
+}
+
+test "a second press on the same spot finds the same button, through a finish and back" {
+  set_time_limit(120s)
+  tab = open_sized(1, each((360, 740), (390, 844), (1280, 800)))
+  at_first = places(tab)
+  press_keys(tab, "wds")
+  press_twice(tab, "Undo")
+  expect decrees(tab) == "0 decrees" and places(tab) == at_first
+  press_twice(tab, "Redo")
+  expect decrees(tab) == "2 decrees" and places(tab) == at_first
+  expect tab.is_visible("Receive your tablet") and tab.count(css("#tablet")) == 0
+  tab.click("Start over")
+  expect places(tab) == at_first
+  press_twice(tab, "Best calendar")
+  expect decrees(tab) == "2 decrees" and places(tab) == at_first
+  expect tab.texts(css(".tools button")) == tools
+}
+
+test "long news moves none of the buttons, and the desk grows to show it whole" {
+  set_time_limit(120s)
+  tab = open_sized(13, (360, 740))
+  at_first = places(tab)
+  var heights: List<F64> = [tab.bounding_box(css(".news")).height]
+  for button in ["Lengthen", "Lengthen", "Undo", "Undo"] {
+    tab.click(button)
+    expect places(tab) == at_first
+    (desk, text) = (tab.bounding_box(css(".desk")), tab.bounding_box(css(".news")))
+    expect desk.y <= text.y and text.y + text.height <= desk.y + desk.height
+    expect not tab.overflows_horizontally(css(".news"))
+    heights.push(text.height)
+  }
+
+  // Only the first move's news takes three lines.
+  expect heights[1] > heights[0] and decrees(tab) == "0 decrees"
+}
