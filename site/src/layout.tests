@@ -1,6 +1,7 @@
 // Where things are on the page, which takes Chromium.
+import random
 import test_tabs { BoundingBox, BrowserTab, css, wait }
-import ./helpers { decrees, open_world, press_keys }
+import ./helpers { decrees, news, open_world, press_keys }
 
 with test_tabs
 
@@ -62,4 +63,55 @@ test "long news moves none of the buttons, and the desk grows to show it whole" 
 
   // Only the first move's news takes three lines.
   expect heights[1] > heights[0] and decrees(tab) == "0 decrees"
+}
+
+fn finish_by_hints(tab: BrowserTab) {
+  while not tab.is_visible("Receive your tablet") {
+    tab.press("h")
+    hint = news(tab)
+    tab.press(
+      if hint.contains("lengthen") { "w" } else if hint.contains("shorten") { "s" } else { "e" }
+    )
+  }
+}
+
+// A page that gets shorter while it's scrolled to its end moves everything in the window, so this
+// looks at the window too, for as long as any of the buttons is in it.
+test "no move shifts the six buttons, on the page or in a window that's scrolled" {
+  set_time_limit(240s)
+  (number, size) = each(
+    (1, (360, 740)),
+    (1, (1280, 560)),
+    (2, (320, 230)),
+    (3, (320, 568)),
+    (4, (740, 300)),
+    (5, (1280, 800)),
+    (13, (390, 844)),
+  )
+  tab = open_sized(number, size)
+  at_first = places(tab)
+  var rng = random.new(number)
+
+  finish_by_hints(tab)
+  expect places(tab) == at_first
+
+  // The first keys go out of the finish and back, with a pin and without.
+  others: List<Text> = ["w", "s", "e", "d", "p", "c", "ctrl+z", "ctrl+z", "ctrl+shift+z"]
+  var keys: List<Text> = ["ctrl+z", "ctrl+shift+z", "p", "ctrl+z", "ctrl+z"]
+  for _ in 0..20 { keys.push(others[rng.below(others.size)]) }
+  for turn, key in keys {
+    scroll = if turn < 5 { 2000.0 } else { [-300.0, 80.0, 2000.0][rng.below(3)] }
+    tab.scroll_by(css(".chooser h3"), 0.0, scroll)
+    before = tab.bounding_boxes(css(".tools button"))
+    tab.press(key)
+    expect places(tab) == at_first
+    if before.any(box => box.y + box.height > 0.0) {
+      expect tab.bounding_boxes(css(".tools button")) == before
+    }
+  }
+
+  for button in ["Lengthen", "Start over", "Best calendar"] {
+    if tab.is_enabled(button) { tab.click(button) }
+    expect places(tab) == at_first
+  }
 }
