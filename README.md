@@ -33,6 +33,10 @@ It's written in Stet, whose pages are experimental. It has been tried only in Ch
 - While there's a pin, a line by the tally gives the fewest decrees, in all, of any finish that leaves the fixed months alone. If there's none, that's a **dead end**, and the line names the earliest pinned festival whose pin alone would rule out every finish.
 - Hints lead to the world's fewest decrees, whatever is pinned. If the pins allow that, a hint is a decree that they permit. If not, it's to unpin the latest pinned festival, which becomes the watched one.
 
+## The page
+
+- Within one world and window size, no move shifts Undo, Redo, Start over, Clear from here, Best calendar or Hint. They're above the desk, which grows with its news. Best calendar is disabled until there is one.
+
 ## The rules that it keeps
 
 **Proved,** for every world, calendar and decree. The proofs are about the rules that the page calls. They don't cover what it draws, what reaches the browser's storage, or a call that stops with an error.

@@ -2,7 +2,12 @@
 .masthead { display: flex; align-items: center; gap: 0.25rem; min-height: 3.25rem }
 h1 { margin: 0 auto 0 0; color: var(--gold); font-size: clamp(1rem, 4.4vw, 1.45rem); font-weight: 500 }
 
-main { display: flex; flex-direction: column; gap: 0.65rem }
+main, .changing { display: flex; flex-direction: column; gap: 0.65rem }
+
+/* While the tools are in the window, the page's end isn't. So no move scrolls them by making the
+   page shorter, or brings in a scroll bar. */
+.changing { min-height: 100vh }
+
 .intro h2 { margin: 0; font-size: 1.6rem; font-weight: 500 }
 .intro small { margin-right: 0.3rem; color: var(--faint); font-size: 0.8rem; letter-spacing: 0.12em; text-transform: uppercase }
 .intro p { margin: 0.1rem 0 0; color: var(--faint); font: italic 1.05rem/1.25 var(--font-heading) }

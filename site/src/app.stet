@@ -30,12 +30,15 @@ view Page() {
         <p>{game.world.story}</p>
       </hgroup>
       <div class="stage"><Zoomable key={game.number} label="The spiral"><Wheel/></Zoomable></div>
-      <Desk/>
-      if game.is_won { <Reward/> }
       <Tools/>
-      <Tally/>
-      <Festivals/>
-      <Almanac/>
+      // All that a move can resize goes in here, below the tools, so that they keep their places.
+      <div class="changing">
+        <Desk/>
+        if game.is_won { <Reward/> }
+        <Tally/>
+        <Festivals/>
+        <Almanac/>
+      </div>
     </main>
     <Tooltips/>
   </div>

@@ -15,12 +15,12 @@ fn tablet(tab: BrowserTab) -> (Int, List<Text>) {
 
 test "a tablet outlasts starting over, a visit elsewhere and a reload" {
   tab = open_tab("/")
-  expect not tab.is_visible("Best calendar")
+  expect tab.is_disabled("Best calendar")
   press_keys(tab, "wds")
   expect tab.is_visible("Best calendar") and tab.is_disabled("Best calendar")
   tab.click("Start over")
   travel(tab, 2)
-  expect not tab.is_visible("Best calendar")
+  expect tab.is_disabled("Best calendar")
   tab.reload()
   travel(tab, 1)
   tab.click("Best calendar")
@@ -62,7 +62,7 @@ test "a finished calendar in an older save is its world's best" {
 
 test "seals that were saved with no calendar stay, beside a worse best calendar" {
   tab = open_save(`{"records":[[1,{"best":2}]]}`)
-  expect seals_of(tab, [1]) == [3] and not tab.is_visible("Best calendar")
+  expect seals_of(tab, [1]) == [3] and tab.is_disabled("Best calendar")
   finish_in_three(tab)
   for button in ["Start over", "Best calendar"] { tab.click(button) }
   expect decrees(tab) == "3 decrees" and tablet(tab) == (2, ["Thaw 11", "Reed 9", "Leap 7"])
@@ -114,8 +114,7 @@ fn check_page(tab: BrowserTab, model: Model) {
   (present, best) = (model.present(), model.best())
   expect decrees(tab) == present.decrees().with_noun("decree", "decrees")
   expect tab.is_visible("Receive your tablet") == present.is_finished()
-  expect tab.is_visible("Best calendar") == (best is not none)
-  if best is not none { expect tab.is_disabled("Best calendar") == (best == present) }
+  expect tab.is_disabled("Best calendar") == (best is none or best == present)
 }
 
 test "whatever two tabs do, both offer the first of the finishes with the fewest decrees" {

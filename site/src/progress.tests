@@ -77,6 +77,7 @@ test "an older save of all sixty worlds opens with the same calendars and seals"
   for number in [1, 6, 20, 33] {
     travel(tab, number)
     expect decrees(tab) == "{fewest_at(number)} decrees"
-    expect tab.is_visible("Best calendar") == (number % 3 == 0)
+    tab.click("Start over")
+    expect tab.is_enabled("Best calendar") == (number % 3 == 0)
   }
 }

@@ -106,7 +106,7 @@ test "nor does damage that's done while the page is open, whether or not the tab
 test "a best calendar that doesn't fit or doesn't finish counts as none, with no warning" {
   months = each(`{"days":11},{"days":9}`, `{"days":11}` + `,{"days":10}`.repeat(7))
   tab = open_save(`{"records":[[1,{"best":3,"best_months":[` + months + "]}]]}")
-  expect not tab.is_visible(warning) and not tab.is_visible("Best calendar")
+  expect not tab.is_visible(warning) and tab.is_disabled("Best calendar")
   expect seals_of(tab, [1]) == [2]
   finish_in_three(tab)
   expect tab.is_disabled("Best calendar") and tab.stored(:local, "progress.unread") is none
