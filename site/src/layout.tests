@@ -1,7 +1,9 @@
 // Where things are on the page, which takes Chromium.
 import random
 import test_tabs { BoundingBox, BrowserTab, css, wait }
+import ./atlas { world_at }
 import ./helpers { decrees, news, open_world, press_keys }
+import ./words { occasion_title }
 
 with test_tabs
 
@@ -114,4 +116,45 @@ test "no move shifts the six buttons, on the page or in a window that's scrolled
     if tab.is_enabled(button) { tab.click(button) }
     expect places(tab) == at_first
   }
+}
+
+// Scrolls the page until the element's foot is just above the window's, if it goes that far.
+fn scroll_to_foot(tab: BrowserTab, target: Str, window_height: Int) {
+  tab.hover(css(".chooser h3"))
+  box = tab.bounding_box(target)
+  tab.scroll_by(css(".chooser h3"), 0.0, box.y + box.height + 2.0 - F64(window_height))
+}
+
+// Each of the world's festivals can be brought whole into the window, clear of the desk, and
+// picked.
+fn check_festivals_show(number: Int, size: (Int, Int)) {
+  tab = open_sized(number, size)
+  for occasion in world_at(number).occasions() {
+    button = css(".year[aria-label^='{occasion_title(occasion)}:']")
+    scroll_to_foot(tab, button, size.1)
+    box = tab.bounding_box(button)
+    expect box.y >= 0.0 and box.y + box.height <= F64(size.1)
+    expect not box.overlaps(tab.bounding_box(css(".desk")))
+    tab.click(button)
+    expect tab.attribute(button, "aria-pressed") == "true"
+  }
+}
+
+fn desk_stays_in_view(size: (Int, Int)) -> Bool {
+  tab = open_sized(6, size)
+  tab.scroll_by(css(".chooser h3"), 0.0, 5000.0)
+  desk = tab.bounding_box(css(".desk"))
+  desk.y >= 0.0 and desk.y + desk.height <= F64(size.1)
+}
+
+test "in a short window the desk scrolls away, and all of World 6's festivals can be picked" {
+  set_time_limit(120s)
+  size = each((320, 230), (740, 300))
+  check_festivals_show(6, size)
+  expect not desk_stays_in_view(size)
+}
+
+test "on an upright phone the desk stays in view while the festivals are scrolled" {
+  set_time_limit(120s)
+  expect desk_stays_in_view((360, 740))
 }
