@@ -158,3 +158,10 @@ test "on an upright phone the desk stays in view while the festivals are scrolle
   set_time_limit(120s)
   expect desk_stays_in_view((360, 740))
 }
+
+test "at any size, nothing hides a festival for good, and the desk stays only from 480 pixels up" {
+  set_time_limit(240s)
+  size = (each(320, 1280), each(200, 479, 480))
+  check_festivals_show(5, size)
+  expect desk_stays_in_view(size) == (size.1 >= 480)
+}
