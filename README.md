@@ -36,6 +36,7 @@ It's written in Stet, whose pages are experimental. It has been tried only in Ch
 ## The page
 
 - Within one world and window size, no move shifts Undo, Redo, Start over, Clear from here, Best calendar or Hint. They're above the desk, which grows with its news. Best calendar is disabled until there is one.
+- The desk stays in view while the festivals are scrolled. In a window under 480 pixels high, it scrolls away with the page.
 
 ## The rules that it keeps
 

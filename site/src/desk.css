@@ -1,13 +1,14 @@
-/* It stays in reach while the festivals are scrolled. */
 .desk {
-  position: sticky;
-  top: 0.4rem;
-  z-index: 1;
   padding: 0.4rem 0.75rem 0.5rem;
   border-radius: 14px;
   background: linear-gradient(160deg, #e6bc90, #cd9766);
   box-shadow: inset 0 2px 2px #fff6, inset 0 -3px 5px #5b2e0c55, 0 6px 18px #0007;
   color: var(--ink);
+}
+
+/* It stays in reach while the festivals are scrolled, unless it would leave them little room. */
+@media (min-height: 480px) {
+  .desk { position: sticky; top: 0.4rem; z-index: 1 }
 }
 
 .desk button:focus-visible { outline: 2px solid var(--ink); outline-offset: 2px }
