@@ -1,10 +1,12 @@
 // Opens saves that have been damaged.
 import json
-import test_tabs { css }
+import test_tabs { css, open_tab }
 import ./astronomer { advice }
 import ./atlas { WorldNumber, world_at }
 import ./calendar { Calendar }
-import ./helpers { decrees, finish_in_three, open_save, open_world, seals_of, travel }
+import ./helpers {
+  decrees, finish_in_three, news, open_save, open_world, press_keys, seals_of, travel,
+}
 import ./progress { Progress, Record }
 
 with test_tabs
@@ -141,4 +143,47 @@ test "a save that's been laid out by hand is salvaged too" {
     `{ "records": [ [3, {"best": 4, "best": 5}], [1, {"best": 2}] ], "last_world": 2 }`
   )
   expect tab.is_visible("World 2") and tab.is_visible(warning) and seals_of(tab, [1, 3]) == [3, 0]
+}
+
+// Opens a damaged save, and checks that it's reported until a move sets it aside.
+fn check_reported(text: Str, world: Int, seals: [Int]) {
+  tab = open_save(text)
+  expect news(tab) == warning and tab.is_visible("World {world}") and decrees(tab) == "0 decrees"
+  expect seals_of(tab, [1, 2]) == seals
+  tab.click("Lengthen")
+  expect tab.stored(:local, "progress.unread") == text
+  tab.reload()
+  expect news(tab).starts_with("Pick a month") and seals_of(tab, [1, 2]) == seals
+}
+
+test "a name that the page has never written is damage, and costs only what it named" {
+  set_time_limit(120s)
+  (text, world, seals) = each(
+    (`{"last_world":2,"recordz":[[1,{"best":2}],[2,{"best":6}]]}`, 2, [0, 0]),
+    (`{"score":10}`, 1, [0, 0]),
+    (`{"last_worlx":2,"records":[[1,{"best":2}],[2,{"best":6}]]}`, 1, [3, 2]),
+    (`{"last_world":2,"records":[[1,{"monthz":[],"best":2}],[2,{"best":6}]]}`, 2, [3, 2]),
+  )
+  check_reported(text, world, seals)
+}
+
+test "a present calendar that doesn't fit its world is damage, even if that world isn't played" {
+  tab = open_world(2)
+  press_keys(tab, "ww")
+  travel(tab, 1)
+  sound = tab.stored(:local, "progress") else panic("nothing is saved")
+  tab.close()
+  check_reported(sound.replace(`"days":12`, `"days":13`), 1, [0, 0])
+  next = open_tab("/")
+  travel(next, 2)
+  expect decrees(next) == "0 decrees"
+}
+
+test "a part that's only missing isn't damage" {
+  tab = open_save(`{"last_world":2,"records":[[1,{"best":2}],[2,{"best":6}]]}`)
+  expect tab.is_visible("World 2") and news(tab).starts_with("Pick a month")
+  tab.click("Lengthen")
+  tab.reload()
+  expect news(tab).starts_with("Pick a month") and tab.stored(:local, "progress.unread") is none
+  expect seals_of(tab, [1, 2]) == [3, 2]
 }
