@@ -2,12 +2,12 @@
 import json
 import test_tabs { css, open_tab }
 import ./astronomer { advice }
-import ./atlas { WorldNumber, world_at }
+import ./atlas { WorldNumber, custom_at, world_at }
 import ./calendar { Calendar }
 import ./helpers {
   decrees, finish_in_three, news, open_save, open_world, press_keys, seals_of, travel,
 }
-import ./progress { Progress, Record }
+import ./progress { Pin, Progress, Record }
 
 with test_tabs
 
@@ -186,4 +186,39 @@ test "a part that's only missing isn't damage" {
   tab.reload()
   expect news(tab).starts_with("Pick a month") and tab.stored(:local, "progress.unread") is none
   expect seals_of(tab, [1, 2]) == [3, 2]
+}
+
+// All that a keeper can see of a save's first worlds, and of World 13's result.
+fn shown(progress: Progress) -> Text {
+  worlds = [1, 2, 3].map(number => {
+    world = world_at(number)
+    position = progress.position(number, world)
+    best_months = progress.best_calendar(number, world)?.months
+    json.encode((position.calendar.months, position.pins.size, best_months, progress.best(number)))
+  })
+
+  "{progress.last_world} {worlds.join(" ")} {progress.best(13) else 0}"
+}
+
+test "whichever character is changed, the save is called damaged unless all of it is still used" {
+  set_time_limit(120s)
+  pinned = Record { ..played(1), pins: [Pin { feast: "lanterns", year: 1 }] }
+  records = [(1, pinned), (2, played(2)), (13, Record { best: 15 })]
+  sound = json.encode(Progress { last_world: 2, records: Map.of(records, it => it) })
+  expect not is_damaged(sound)
+  stray = each("", "z", "1", "3", "9")
+  for at in 0..sound.size {
+    text = sound[..at] + stray + sound[at + 1..]
+    found = read_save(text) else Progress {}
+    is_all_used = json.encode(found) == text and found.records.all((key, record) => {
+      number = WorldNumber.of(key) else return false
+      record.months.is_empty() or found.calendar(number, custom_at(number)).months == record.months
+    })
+
+    expect is_damaged(text) == not is_all_used
+
+    // The next save is sound, and noticing damage costs nothing that can still be read.
+    expect not is_damaged(json.encode(found))
+    if json.try_decode<Progress>(text) is some(readable) { expect shown(found) == shown(readable) }
+  }
 }
