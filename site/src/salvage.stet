@@ -1,6 +1,6 @@
 // Reads a save, and keeps all that it can of a damaged one.
 import json
-import ./atlas { WorldNumber, custom_at }
+import ./atlas { WorldNumber, custom_at, world_count }
 import ./calendar { Calendar }
 import ./progress { Progress, Record }
 
@@ -10,14 +10,42 @@ const lenient = json.Options { allow_duplicates: true, keep_deeper_raw: true }
 // The texts of a save's parts, each of which is read alone.
 data Parts { last_world: Text, entries: List<Text> }
 
-pub fn is_damaged(text: Str) -> Bool { json.try_decode<Progress>(text) is none }
+// Whether the text holds anything that the page wouldn't have written. A missing part isn't damage.
+pub fn is_damaged(text: Str) -> Bool {
+  whole = json.decode_strict<Progress>(text) catch _ { return true }
+  mended(whole) != whole
+}
 
 // Returns none for text that isn't a save at all.
 pub fn read_save(text: Str) -> Progress? {
-  // A sound save is read just as it was written.
-  claim if json.try_decode<Progress>(text) is some(whole) { result == whole }
+  // A save that decodes is read just as it was written, but for what no world can use.
+  claim if json.try_decode<Progress>(text) is some(whole) { result == mended(whole) }
 
-  if json.try_decode<Progress>(text) is some(whole) { return whole }
+  mended(try (json.try_decode<Progress>(text) else salvage(text)))
+}
+
+// Leaves out each entry that's no world's, and each present calendar that doesn't fit its world.
+// Otherwise they'd be saved again, and the next save would be damaged too.
+fn mended(progress: Progress) -> Progress {
+  // Every world keeps the rest of its entry.
+  claim result.last_world == progress.last_world
+  claim every number, record in progress.records {
+    if 1 <= number <= world_count {
+      result.records.get(number)
+        == (if fits(record, number) { record } else { Record { ..record, months: [] } })
+    }
+  }
+
+  var records = Map<Int, Record>()
+  for number, record in progress.records {
+    if WorldNumber.of(number) is none { continue }
+    records[number] = if fits(record, number) { record } else { Record { ..record, months: [] } }
+  }
+
+  Progress { ..progress, records }
+}
+
+fn salvage(text: Str) -> Progress? {
   parts = try (parts_of_json(text) else parts_of_broken_json(text))
   Progress {
     last_world: json.try_decode<WorldNumber>(parts.last_world) else 1,
