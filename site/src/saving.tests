@@ -1,6 +1,10 @@
 // Plays while the browser's storage is full, and after there's room again.
+import json
+import random
 import test_tabs { BrowserTab, open_tab }
+import ./atlas { custom_at, world_at }
 import ./helpers { choose_month, decrees, press_keys, seals_of, travel }
+import ./progress { Progress }
 
 with test_tabs
 
@@ -38,4 +42,105 @@ test "a tab that couldn't save does so once there's room, though another has sav
   expect third.is_visible("World 2") and decrees(third) == "1 decree"
   travel(third, 1)
   expect decrees(third) == "2 decrees" and seals_of(third, [1]) == [3]
+}
+
+// Which of three decrees stand: a longer Thaw I, a shorter Reed I and a longer last month.
+data Plan { stand: List<Bool> = [false, false, false] }
+
+fn Plan.decrees(self) -> Int { @stand.count(it => it) }
+
+// What's saved, or what a tab has played and not yet saved. Only World 1 is ever finished.
+data Work { plans: Map<Int, Plan> = Map(), finishes: List<Int> = [], visited: Int? = none }
+
+data Keeper { world: Int = 1, unsaved: Work = Work {}, is_warned: Bool = false }
+
+data Model {
+  saved: Work = Work {},
+  keepers: List<Keeper> = [Keeper {}, Keeper {}],
+  is_full: Bool = false,
+}
+
+fn Work.plan(self, world: Int) -> Plan { @plans.get(world) else Plan {} }
+
+fn Model.plan(self, who: Int) -> Plan {
+  keeper = @keepers[who]
+  keeper.unsaved.plans.get(keeper.world) else @saved.plan(keeper.world)
+}
+
+fn Model.save(edit self, who: Int) {
+  @keepers[who].is_warned = @is_full
+  if @is_full { return }
+  work = replace(edit @keepers[who].unsaved, Work {})
+  edit other = @keepers[1 - who].unsaved
+  for world, plan in work.plans {
+    if plan != @saved.plan(world) { _ = other.plans.swap_remove(world) }
+    @saved.plans[world] = plan
+  }
+
+  @saved.finishes += work.finishes
+  if work.visited is some(world) and world != (@saved.visited else 1) {
+    (@saved.visited, other.visited) = (world, none)
+  }
+}
+
+// Makes one of the three decrees, or takes it back.
+fn Model.toggle(edit self, who: Int, tab: BrowserTab, which: Int) {
+  var plan = @plan(who)
+  edit keeper = @keepers[who]
+  choose_month(tab, [0, 1, custom_at(keeper.world).month_count - 1][which])
+  tab.press(if plan.stand[which] == (which == 1) { "w" } else { "s" })
+  plan.stand[which] = not plan.stand[which]
+  if keeper.world == 1 and plan.stand[0] and plan.stand[1] {
+    keeper.unsaved.finishes.push(plan.decrees())
+  }
+
+  keeper.unsaved.plans[keeper.world] = plan
+  @save(who)
+}
+
+fn check_storage(tab: BrowserTab, expected: Work) {
+  found = json.decode<Progress>(tab.stored(:local, "progress") else `{}`)
+  expect found.last_world == (expected.visited else 1)
+  expect found.best(1) == expected.finishes.min()
+  expect found.best_calendar(1, world_at(1))?.decree_count() == expected.finishes.min()
+  for world in [1, 2] {
+    custom = custom_at(world)
+    months = found.calendar(world, custom).months
+    changed = [0, 1, months.size - 1].map(month => months[month].days != custom.month_days)
+    expect changed == expected.plan(world).stand
+  }
+}
+
+test "whatever two tabs do as storage fills and empties, each move is saved or said not to be" {
+  set_time_limit(240s)
+  tabs = [open_tab("/"), open_tab("/")]
+  for tab in tabs { tab.set_frame_rate(2) }
+  var model = Model {}, rng = random.new(each(1..=6))
+  for turn in 0..50 {
+    who = rng.below(2)
+    tab = tabs[who]
+
+    // It's full for the first turns and most others, so that there's much to catch up on.
+    model.is_full = turn < 12 or rng.below(3) > 0
+    tab.set_storage_full(model.is_full)
+    match rng.below(16) {
+      0 => {
+        tab.reload()
+        model.keepers[who] = Keeper { world: model.saved.visited else 1 }
+      }
+      1 | 2 => {
+        world = 3 - model.keepers[who].world
+        travel(tab, world)
+        (model.keepers[who].world, model.keepers[who].unsaved.visited) = (world, world)
+        model.save(who)
+      }
+      else => model.toggle(who, tab, rng.below(3))
+    }
+
+    check_storage(tab, model.saved)
+    for index, each_tab in tabs {
+      expect decrees(each_tab) == model.plan(index).decrees().with_noun("decree", "decrees")
+      expect says_unsaved(each_tab) == model.keepers[index].is_warned
+    }
+  }
 }
