@@ -79,6 +79,7 @@ It's written in Stet, whose pages are experimental. It has been tried only in Ch
 ## What's saved
 
 - Each world keeps its present calendar and pins, its best result, and its best calendar: of those that have finished it, the one with the fewest decrees, and the first in a tie. Bringing that back is a move like any other.
+- After a move or a visit that can't be saved, a line at the foot of the window says so, until a save succeeds. The tab plays on. Once there's room, its next move saves all that it has played, in every world, and keeps other tabs' work. If another tab has changed the same world's calendar or pins meanwhile, those stand, but a finish that this tab made there still counts.
 - A saved calendar that finishes its world counts as a finish. An older save may have seals and no such calendar. Those seals stay, and the next finish becomes the best calendar even if it's worse.
 - A saved best calendar that doesn't fit or doesn't finish its world counts as none, and so does a result below the world's fewest decrees. Neither gets a message. An edited result that could have been earned is believed.
 - An older save has no pins. A saved pin on anything but a kept festival counts as none, with no message. A pin that isn't a feast's name and a year at all is damage to its entry.

@@ -12,6 +12,20 @@ main, .changing { display: flex; flex-direction: column; gap: 0.65rem }
 .intro small { margin-right: 0.3rem; color: var(--faint); font-size: 0.8rem; letter-spacing: 0.12em; text-transform: uppercase }
 .intro p { margin: 0.1rem 0 0; color: var(--faint); font: italic 1.05rem/1.25 var(--font-heading) }
 
+/* It's at the foot of the window wherever the page is scrolled, and covers nothing at the end. */
+.unsaved {
+  position: sticky;
+  bottom: 0;
+  z-index: 2;
+  margin: 0.65rem -1rem 0;
+  padding: 0.2rem 0.5rem;
+  background: var(--missed);
+  color: var(--ink);
+  font-size: min(0.9rem, 4vw);
+  font-weight: 600;
+  text-align: center;
+}
+
 /* On a narrow screen the spiral goes edge to edge, with its buttons below it. */
 @media (max-width: 59.99rem) {
   .page { max-width: 42rem }

@@ -40,6 +40,12 @@ view Page() {
         <Almanac/>
       </div>
     </main>
+    if game.failed_saves > 0 {
+      // The key has a screen reader say it again after each move.
+      <p class="unsaved" role="alert" key={game.failed_saves}>
+        "Your changes couldn't be saved on this device."
+      </p>
+    }
     <Tooltips/>
   </div>
 }

@@ -1,6 +1,7 @@
 // The state of play.
 import storage
 import extra/undo { History }
+import ./archive
 import ./astronomer
 import ./atlas { WorldNumber, fewest_at, world_at }
 import ./calendar as calendars { Act, Calendar, Decree }
@@ -11,10 +12,16 @@ import ./salvage { is_damaged, read_save }
 import ./verdict { is_finished, judge_all }
 import ./words
 
-live saved =
-  storage.slot("progress", Progress {}, from_text: read_save, on.outside_change: hear_other_tab())
+// The save, as this tab last read or wrote it.
+var saved_text = archive.stored_text()
 
-pub live progress = @saved.value
+// What that holds, and whatever this tab has played since and couldn't save.
+pub var progress = progress_in(@saved_text)
+
+// How many saves have failed since the last that didn't.
+pub var failed_saves = 0
+
+live other_tabs = storage.watch(archive.save_key, on.outside_change: catch_up())
 
 // Each tab stays in its own world, and a new one opens in the last that was visited.
 pub var number: WorldNumber = @progress.last_world
@@ -26,10 +33,10 @@ pub var month = 0
 pub var watched = 0
 
 // What came of the keeper's last move.
-pub var news = if damaged_text() is none {
-  ""
-} else {
+pub var news = if @saved_text is some(text) and is_damaged(text) {
   "Some of your saved progress couldn’t be read."
+} else {
+  ""
 }
 
 var history = History<Position>.new()
@@ -61,27 +68,36 @@ var last_seen: Position = @position
 
 pub fn visit(destination: WorldNumber) {
   if destination == @number { return }
+  catch_up()
   @number = destination
   @month = 0
   @watched = 0
   forget_moves()
-  set_damage_aside()
-  @saved.change(it => it.last_world = destination)
+  @progress.last_world = destination
+  save()
 }
 
-fn damaged_text() -> Text? {
-  text = try Storage.get(:local, "progress")
-  if is_damaged(text) { text } else { none }
-}
+fn progress_in(text: Text?) -> Progress { read_save(text else return Progress {}) else Progress {} }
 
-// Call this before a save. The slot does it only for text of which nothing could be read.
-fn set_damage_aside() {
-  if damaged_text() is some(text) { _ = Storage.set(:local, "progress.unread", text) }
-}
+// Takes in what other tabs have saved. A tab can miss the news of that, so it also looks before
+// each change of its own.
+fn catch_up() {
+  text = archive.stored_text()
+  if text == @saved_text { return }
+  @progress = @progress.caught_up(progress_in(@saved_text), progress_in(text))
+  @saved_text = text
 
-// All the worlds are saved together, so another tab's save may have left this one as it was.
-fn hear_other_tab() {
+  // All the worlds are saved together, so the other tab may have left this one as it was.
   if @position != @last_seen { forget_moves() }
+}
+
+fn save() {
+  if archive.store(@progress, @saved_text) is some(text) {
+    @saved_text = text
+    @failed_saves = 0
+  } else {
+    @failed_saves += 1
+  }
 }
 
 // Otherwise Undo would bring in another world's calendar, or erase another tab's work.
@@ -189,13 +205,13 @@ fn replace_calendar(next: Calendar, headline: Str) {
 fn adopt(next: Position, headline: Str) {
   @news = headline + words.outcome(@verdicts, judge_all(@world, next.calendar))
   (here, this_world, seen) = (@number, @world, @position)
-  set_damage_aside()
-
-  // If this tab has missed a save, it hears of that during the change.
-  if @saved.change(it => it.note(here, this_world, seen, next)) {
+  catch_up()
+  if @progress.note(here, this_world, seen, next) {
     // This is `next`, with its pins in the order in which they're always read.
     @last_seen = @position
+    save()
   } else {
     @news = "Another tab has changed this calendar, so your move wasn’t made."
+    if @failed_saves > 0 { save() }
   }
 }

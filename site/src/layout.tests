@@ -118,6 +118,23 @@ test "no move shifts the six buttons, on the page or in a window that's scrolled
   }
 }
 
+test "the notice of a failed save is in the window, and its coming and going shifts no button" {
+  set_time_limit(120s)
+  size = each((360, 740), (320, 230), (1280, 800))
+  tab = open_sized(1, size)
+  tab.hover("Hint")
+  before = tab.bounding_boxes(css(".tools button"))
+  tab.set_storage_full(true)
+  tab.press("e")
+  notice = tab.bounding_box(css(".unsaved"))
+  expect notice.y > 0.0 and notice.y + notice.height <= F64(size.1)
+  expect tab.bounding_boxes(css(".tools button")) == before
+  expect not tab.overflows_horizontally(css("html"))
+  tab.set_storage_full(false)
+  tab.press("e")
+  expect tab.count(css(".unsaved")) == 0 and tab.bounding_boxes(css(".tools button")) == before
+}
+
 // Scrolls the page until the element's foot is just above the window's, if it goes that far.
 fn scroll_to_foot(tab: BrowserTab, target: Str, window_height: Int) {
   tab.hover(css(".chooser h3"))

@@ -1,7 +1,7 @@
 // What's saved in the browser: for each world, the keeper's calendar and pins, best calendar and
 // best result.
 import json { Json }
-import ./atlas { WorldNumber, custom_at, fewest_at, world_at }
+import ./atlas { WorldNumber, custom_at, fewest_at, world_at, world_count }
 import ./calendar { Calendar, Custom, Month }
 import ./pins { Position }
 import ./verdict { finishes, is_finished, keeps }
@@ -22,7 +22,8 @@ pub data Record is Json {
   pins: List<Pin> = [],
 }
 
-pub data Progress is Json { last_world: WorldNumber = 1, records: Map<Int, Record> = Map() }
+pub data Progress { last_world: WorldNumber = 1, records: Map<Int, Record> = Map() }
+Progress is Json { is_saved = true }
 
 // Saved months that don't fit the world's custom are ignored.
 pub fn Progress.calendar(self, number: Int, custom: Custom) -> Calendar {
@@ -230,4 +231,41 @@ pub fn Progress.note(
   record.pins = next.pins.map(pin_on)
   record.keep_finish(number, world)
   true
+}
+
+// What a tab has once it finds that `newer` has been saved in place of `older`. Until then it had
+// `self`, which is `older` and whatever the tab has played and couldn't save.
+pub fn Progress.caught_up(self, older: Progress, newer: Progress) -> Progress {
+  var merged = copy newer
+  if newer.last_world == older.last_world { merged.last_world = @last_world }
+  for number in 1..=world_count { merged.take_in(number, older, self) }
+  merged
+}
+
+// Adds to a save what a tab has played in one world since the save was `older`.
+fn Progress.take_in(edit self, number: WorldNumber, older: Progress, played: Progress) {
+  ours = played.records.get(number) else return
+  if ours == older.records.get(number) { return }
+
+  // Making a world takes time, so that's only done if there are two records to join.
+  theirs = @records.get(number)
+  if theirs is none or theirs == older.records.get(number) {
+    @records[number] = ours
+    return
+  }
+
+  world = world_at(number)
+  present = @position(number, world)
+  standing = if present == older.position(number, world) {
+    played.position(number, world)
+  } else {
+    present
+  }
+
+  // The tab's best finish counts, whichever calendar stands.
+  if played.best_calendar(number, world) is some(best) {
+    _ = @note(number, world, present, Position(world.sky(), best))
+  }
+
+  _ = @note(number, world, @position(number, world), standing)
 }

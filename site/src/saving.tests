@@ -1,9 +1,9 @@
 // Plays while the browser's storage is full, and after there's room again.
 import json
 import random
-import test_tabs { BrowserTab, open_tab }
+import test_tabs { BrowserTab, css, open_tab }
 import ./atlas { custom_at, world_at }
-import ./helpers { choose_month, decrees, press_keys, seals_of, travel }
+import ./helpers { choose_month, decrees, news, press_keys, seals_of, travel }
 import ./progress { Progress }
 
 with test_tabs
@@ -17,7 +17,6 @@ test "the page says so after each move that isn't saved, and then saves them all
   tab.set_storage_full(true)
   tab.click("Lengthen")
   expect says_unsaved(tab)
-  if tab.is_visible("Dismiss") { tab.click("Dismiss") }
   press_keys(tab, "ds")
   expect says_unsaved(tab)
   tab.set_storage_full(false)
@@ -42,6 +41,58 @@ test "a tab that couldn't save does so once there's room, though another has sav
   expect third.is_visible("World 2") and decrees(third) == "1 decree"
   travel(third, 1)
   expect decrees(third) == "2 decrees" and seals_of(third, [1]) == [3]
+}
+
+test "another tab's calendar stands, but the finish that this tab couldn't save still counts" {
+  (tab, is_heard) = (open_tab("/"), each(true, false))
+  tab.set_storage_full(true)
+  travel(tab, 2)
+  tab.click("Lengthen")
+  travel(tab, 1)
+  press_keys(tab, "wds")
+  tab.set_storage_full(false)
+  theirs = `{"records":[[1,{"months":[{"days":8}` + `,{"days":10}`.repeat(7) + "]}]]}"
+  tab.store(:local, "progress", theirs, is_heard: is_heard)
+  tab.click("Leap month")
+  expect news(tab).starts_with("Another tab") == not is_heard and not says_unsaved(tab)
+  tab.reload()
+  expect tab.texts(css(".desk h3")) == ["Thaw I 8 days"] and seals_of(tab, [1]) == [3]
+  expect decrees(tab) == (if is_heard { "3 decrees" } else { "2 decrees" })
+  tab.click("Best calendar")
+  expect tab.is_visible("Receive your tablet")
+  travel(tab, 2)
+  expect decrees(tab) == "1 decree"
+}
+
+test "unsaved moves outlast clearing the storage to make room, and can still be undone" {
+  tab = open_tab("/")
+  tab.click("Lengthen")
+  tab.set_storage_full(true)
+  press_keys(tab, "dsp")
+  tab.set_storage_full(false)
+  tab.store(:local, "progress", none)
+  tab.click("Undo")
+  tab.reload()
+  expect decrees(tab) == "2 decrees" and seals_of(tab, [1]) == [3]
+}
+
+test "every kind of move is said not to be saved, and is saved with the next" {
+  set_time_limit(120s)
+  button =
+    each("Leap month", "Pin", "Start over", "Clear from here", "Best calendar", "Undo", "Redo")
+  tab = open_tab("/")
+  press_keys(tab, "wdsdddddss")
+  tab.click("Undo")
+  tab.set_storage_full(true)
+  tab.click(button)
+  expect says_unsaved(tab)
+  played = tab.texts(css(".tally, .year.pinned"))
+  tab.set_storage_full(false)
+  travel(tab, 2)
+  expect not says_unsaved(tab)
+  tab.reload()
+  travel(tab, 1)
+  expect tab.texts(css(".tally, .year.pinned")) == played
 }
 
 // Which of three decrees stand: a longer Thaw I, a shorter Reed I and a longer last month.
