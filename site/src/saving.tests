@@ -95,6 +95,31 @@ test "every kind of move is said not to be saved, and is saved with the next" {
   expect tab.texts(css(".tally, .year.pinned")) == played
 }
 
+// Chromium gives a site this many characters, and its keys count too.
+const quota = 5 * 1024 * 1024
+
+test "a damaged save stays as it is until there's room to set it aside" {
+  set_time_limit(120s)
+  tab = open_tab("/")
+
+  // This moves the test to Chromium, whose full storage still takes a shorter text.
+  _ = tab.bounding_box("Undo")
+  press_keys(tab, "wds")
+  sound = tab.stored(:local, "progress") else panic("nothing is saved")
+  damaged = sound.replace(`"best":2`, `"best":x`)
+  tab.store(:local, "progress", damaged)
+  tab.store(:local, "filler", "x".repeat(quota - damaged.size - 300))
+  tab.reload()
+  tab.click("Lengthen")
+  expect tab.stored(:local, "progress") == damaged
+  expect decrees(tab) == "1 decree" and says_unsaved(tab)
+  tab.store(:local, "filler", none)
+  press_keys(tab, "ds")
+  expect tab.stored(:local, "progress.unread") == damaged and not says_unsaved(tab)
+  tab.reload()
+  expect decrees(tab) == "2 decrees" and seals_of(tab, [1]) == [3]
+}
+
 // Which of three decrees stand: a longer Thaw I, a shorter Reed I and a longer last month.
 data Plan { stand: List<Bool> = [false, false, false] }
 
