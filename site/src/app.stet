@@ -2,6 +2,7 @@ import icons { Icon }
 import extra/zoomable { Zoomable }
 import widgets/shortcuts
 import widgets/tooltips { Tooltips }
+import ./archive
 import ./atlas { world_at }
 import ./desk { Desk, Tools }
 import ./festivals { Festivals, Tally }
@@ -15,6 +16,9 @@ import ./world_picker { WorldPicker }
 
 // Whichever handler saves a calendar, it's judged by the world that it's saved under.
 claim before Progress.note(_, number, world, _, _) { world == world_at(number) }
+
+// No handler writes to storage in any other way, so the claims there cover them all.
+claim never uses Storage.set except [archive.store]
 
 view Page() {
   var listener = shortcuts.Listener()
