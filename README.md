@@ -83,7 +83,7 @@ It's written in Stet, whose pages are experimental. It has been tried only in Ch
 - A saved calendar that finishes its world counts as a finish. An older save may have seals and no such calendar. Those seals stay, and the next finish becomes the best calendar even if it's worse.
 - A saved best calendar that doesn't fit or doesn't finish its world counts as none, and so does a result below the world's fewest decrees. Neither gets a message. An edited result that could have been earned is believed.
 - An older save has no pins. A saved pin on anything but a kept festival counts as none, with no message. A pin that isn't a feast's name and a year at all is damage to its entry.
-- Each world's entry stands or falls alone, and one that can't be read is dropped whole. A last world that can't be read means World 1. Text that isn't a save at all starts afresh. A save that's no longer JSON still counts as one if it has its `"records":[` and its closing `]}`, as the page writes them, so one that's been cut short usually doesn't. In each case the desk says so on opening, until the next save, which sets the old text aside as `progress.unread`.
+- Each world's entry stands or falls alone, and one that can't be read is dropped whole. A last world that can't be read means World 1. Text that isn't a save at all starts afresh. A save that's no longer JSON still counts as one if it has its `"records":[` and its closing `]}`, as the page writes them, so one that's been cut short usually doesn't. In each case the desk says so on opening, until the next save, which sets the old text aside as `progress.unread`. If there's no room for that, the old text stays untouched, and the page says that it couldn't save.
 - A name that the page has never written is damage too, and so are a present calendar that doesn't fit its world and an entry whose number is no world's. Each costs only that part, and brings the same message and copy. A part that's only missing, as in an older save, isn't damage.
 - Of two entries under one number, the first is kept, unless only the other has a calendar that fits that world. So if damage gives one entry another world's number, and its calendar fits there too, it may be taken for that world's.
 - To find saved finishes, Worlds has to make each far world whose calendar could beat its result. That takes about 15 ms for each, or a second if all were left unfinished with enough decrees.

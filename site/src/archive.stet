@@ -24,7 +24,10 @@ pub fn store(progress: Progress, old_text: Text?) -> Text? {
   claim (result is not none)
     == Storage.set_if_unchanged(:local, save_key, old_text, json.encode(progress)) returned true
 
-  if old_text is some(text) and is_damaged(text) { _ = Storage.set(:local, unread_key, text) }
+  if old_text is some(text) and is_damaged(text) {
+    if not Storage.set(:local, unread_key, text) { return none }
+  }
+
   new_text = json.encode(progress)
   if Storage.set_if_unchanged(:local, save_key, old_text, new_text) { new_text } else { none }
 }
