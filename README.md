@@ -13,15 +13,17 @@ There are sixty worlds: six that teach the game, and the rest made from their nu
 
 It's written in Stet, whose pages are experimental. It has been tried only in Chromium.
 
-## Open question
+## Limits
 
-**Should Clear from here pull the pins that are in its way, as Start over does?** Its ticket doesn't mention pins, and it's meant to save the keeper's good work. So for now it pulls none, and is refused where it would change a fixed month.
+- A browser that's killed may lose the last moves.
+- The keys need Latin letters. The buttons work with any keyboard.
+- A reload opens the world that was last visited in any tab.
 
 ## Clear from here
 
 - **Clear from here**, or the key C, repeals the decrees that stand in the chosen month and every later one. A leap month belongs to the month before it. If none stands there, the button is disabled and the key does nothing.
 - It's one move, which is saved, undone and redone, and can earn seals. The chosen month, the watched festival and the pins stay as they were.
-- It's refused whole if it would repeal a decree in a fixed month, even decrees that cancel out. The desk names the earliest pinned festival after the first of them. It can start from a fixed month, so long as all that it repeals is in free ones.
+- It pulls no pin, and is refused whole if it would repeal a decree in a fixed month, even decrees that cancel out. The desk names the earliest pinned festival after the first of them. It can start from a fixed month, so long as all that it repeals is in free ones.
 - Otherwise it's refused whole if giving shortened months their days back would run the calendar off the charted sky. As with a decree, the button can still be pressed, so that the desk says why.
 
 ## Pins, reach and dead ends
@@ -40,7 +42,7 @@ It's written in Stet, whose pages are experimental. It has been tried only in Ch
 
 ## The rules that it keeps
 
-**Proved,** for every world, calendar and decree. The proofs are about the rules that the page calls. They don't cover what it draws, what reaches the browser's storage, or a call that stops with an error.
+**Proved,** for every world, calendar and decree. The proofs are about the rules that the page calls. They don't cover what it draws, what the browser does with a save, or a call that stops with an error.
 
 - **Days are whole, and numbered without gaps.** Every day from a calendar's first to its last has a date of its own, every date has a day, and the dates run in order.
 - **A decree never changes an earlier date.** It works at the end of its month, ahead of any leap month that follows it. Every day before that keeps its date, apart from the one that a shortened month gives up. Every later date slides by the same amount, apart from those of a leap month that's struck.
@@ -59,6 +61,9 @@ It's written in Stet, whose pages are experimental. It has been tried only in Ch
 - **A world's best calendar always finishes it,** whatever was saved. A move replaces it exactly when the new calendar finishes the world in fewer decrees, or is the first to finish it. The page always judges a move by the world that it's saved under, though that proof uses Stet's experimental model of pages.
 - **A move never makes a best result worse.** A finish in fewer decrees becomes the best result, and nothing else changes it. A saved result counts unless it's below the world's fewest decrees.
 - **Of the entries found in a damaged save, no world gets one with another's number,** and each world that has a readable one gets one. Noticing the damage, finding the entries and handing them to the page are only tested. A change that leaves a save which the page could have written goes unnoticed.
+- **A save that's found to be damaged is never overwritten until the browser has taken a copy of its text.** One function does all the saving, and it reports success exactly when the browser has taken the save. This uses Stet's experimental model of pages too.
+- **A calendar that doesn't fit its world costs nothing else in its entry.**
+- **Taking in another tab's save leaves a world that only one tab has played just as that tab had it.** Where a world's two records are joined, the other tab's calendar and pins stand if it changed them, and otherwise this tab's do. The best calendar is then as good as either's. That they're joined whenever both tabs have played the world is only tested.
 
 **Checked at run time:** the search, hints, pins and reach stop with an error if a decree could remove the date of a festival that they work on.
 
@@ -69,7 +74,9 @@ It's written in Stet, whose pages are experimental. It has been tried only in Ch
 - All sixty are still the ones that people have saves for, which are in site/src/golden/worlds.txt. Don't change that file to suit the code.
 - That the buttons and keys make the decrees that they name, and that the page shows the months, verdicts, pins, reach, dead ends and hints that the rules give. Long games are played beside a plain model, in play.tests.
 - That the page records every move under the right world, changes its records in no other way, and gets them back from the browser's storage.
-- That damage to one entry costs no other world anything, that the desk says so, and that the old text is set aside. That's in salvage.tests.
+- That damage to one entry costs no other world anything, that the desk says so, and that the old text is set aside. Changing any one character of a save is noticed unless all of it is still used. That's in salvage.tests.
+- That every move is saved or the page says that it wasn't, and that the next save with room has all that the tab has played. Two tabs play beside a model, in saving.tests.
+- That no move shifts the six buttons, and that the desk hides no festival for good. That's in layout.tests, at a dozen sizes of window.
 - That Best calendar brings back the best calendar, in any tab, and that a refusal suggests an earlier month exactly when one would accept the decree. Both are played beside models.
 - That Start over and Best calendar pull every pin, and that Undo and Redo bring back calendar and pins together.
 - That Clear from here starts from the chosen month, that the desk gives the number repealed or the reason for a refusal, and that one Undo brings back exactly the calendar and pins. That's in clearing.tests, and beside the model in play.tests.
@@ -108,10 +115,10 @@ It's all in site/src, where a view's styles and tests are beside it.
 | Rules, with no vars or views | calendar, sky, world, verdict, pins, reach, astronomer, progress, salvage |
 | Why the search, the hints and reach are right | proofs/astronomer, proofs/reach |
 | The worlds | atlas, far_worlds |
-| State | game, keys |
+| State | game, keys, and archive for the browser's storage |
 | The spiral | wheel, sky_chart, month_band, markers, hub, with geometry in spiral and stretch |
 | Beside it | app, desk, festivals, help, world_picker |
 | The tablet | reward, tablet, clay, cuneiform |
 | Shared | words, emblems, moon, seals |
 
-Of Stet's parts it uses the look, icons, dialog, tooltips, shortcuts, zoomable and undo. It leaves out data_table, since the festivals are a few cards of buttons with nothing to sort, and the tablet is a drawing. It leaves out toasts, since every move has news, which reads better in one fixed place on the desk.
+Of Stet's parts it uses the look, icons, dialog, tooltips, shortcuts, zoomable and undo. It leaves out data_table, since the festivals are a few cards of buttons with nothing to sort, and the tablet is a drawing. It leaves out toasts, since every move has news, which reads better in one fixed place on the desk. The notice of a failed save isn't a toast either, since it has to stay until a save succeeds, and has to cover little of a phone. It leaves out `storage.slot`, which can't join a tab's unsaved moves to another tab's save.
