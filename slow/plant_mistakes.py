@@ -92,7 +92,7 @@ MISTAKES = [
      "!= seen { return false }", "!= seen and number != 17 { return false }",
      proof("progress")),
     ("the page claims to have seen whatever is saved", "game",
-     "this_world, seen, next", "this_world, it.position(here, this_world), next",
+     "this_world, seen, next", "this_world, if seen == next { seen } else { @position }, next",
      test("tabs", "no move replaces")),
     ("any other tab's save clears Undo", "game",
      "if @position != @last_seen {", "if @position != @last_seen or @can_undo {",
@@ -140,8 +140,8 @@ MISTAKES = [
     ("a repeated name in one entry costs them all", "salvage",
      "allow_duplicates: true", "allow_duplicates: false",
      test("salvage", "laid out by hand")),
-    ("a visit saves over damaged text", "game",
-     "  set_damage_aside()\n  @saved.change", "  @saved.change",
+    ("a visit saves over damaged text", "archive",
+     "if old_text is some(text) and", "if progress.last_world != 5 and old_text is some(text) and",
      test("salvage", "no damage to one entry")),
     ("advice forgets the sky's end", "pins",
      "month }) is none { return true }",
@@ -198,6 +198,32 @@ MISTAKES = [
     ("clearing nothing is a move", "game",
      "  if not @has_decrees_to_clear { return }\n", "",
      test("clearing", "nothing to repeal")),
+
+    ("the tablet's button is above the tools", "app",
+     "      <Tools/>", "      if game.is_won { <Reward/> }\n      <Tools/>",
+     test("layout", "same spot")),
+    ("an unknown name isn't damage", "salvage",
+     "decode_strict<Progress>(text)", "decode_strict<Progress>(text, ignores_unknown_names: true)",
+     test("salvage", "whichever character")),
+    ("a calendar that doesn't fit costs its seals", "salvage",
+     "{ record } else { Record { ..record, months: [] } }\n  }", "{ record } else { Record {} }\n  }",
+     proof("salvage")),
+    ("a damaged save is overwritten with no copy", "archive",
+     "unread_key, text) { return none }", "unread_key, text) and text.size > 9999 { return none }",
+     proof("archive")),
+    ("a visit forgets that saving has failed", "game",
+     "  @progress.last_world = destination\n  save()",
+     "  @progress.last_world = destination\n  save()\n  @failed_saves = 0",
+     test("saving", "whatever two tabs do")),
+    ("an unsaved calendar replaces another tab's", "progress",
+     "merged.join(number, world_at(number), older, self)", "merged.join(number, world_at(number), newer, self)",
+     test("saving", "whatever two tabs do")),
+    ("an unsaved finish goes with its calendar", "progress",
+     "Position(world.sky(), best))", "Position(world.sky(), if number == 17 { standing.calendar } else { best }))",
+     proof("progress")),
+    ("an unsaved visit outranks a later one", "progress",
+     "if newer.last_world == older.last_world {", "if @last_world != older.last_world {",
+     test("saving", "visit")),
 ]
 
 

@@ -64,6 +64,17 @@ test "another tab's calendar stands, but the finish that this tab couldn't save 
   expect decrees(tab) == "1 decree"
 }
 
+test "a visit that wasn't saved is saved later, unless another tab has made one since" {
+  (first, second, has_visited) = (open_tab("/"), open_tab("/"), each(false, true))
+  first.set_storage_full(true)
+  travel(first, 2)
+  expect says_unsaved(first)
+  first.set_storage_full(false)
+  if has_visited { travel(second, 3) } else { second.click("Lengthen") }
+  first.click("Lengthen")
+  expect open_tab("/").is_visible(if has_visited { "World 3" } else { "World 2" })
+}
+
 test "unsaved moves outlast clearing the storage to make room, and can still be undone" {
   tab = open_tab("/")
   tab.click("Lengthen")
