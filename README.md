@@ -76,7 +76,7 @@ It's written in Stet, whose pages are experimental. It has been tried only in Ch
 - That the page records every move under the right world, changes its records in no other way, and gets them back from the browser's storage.
 - That damage to one entry costs no other world anything, that the desk says so, and that the old text is set aside. Changing any one character of a save is noticed unless all of it is still used. That's in salvage.tests.
 - That every move is saved or the page says that it wasn't, and that the next save with room has all that the tab has played. Two tabs play beside a model, in saving.tests.
-- That no move shifts the six buttons, and that the desk hides no festival for good. That's in layout.tests, at a dozen sizes of window.
+- That no move shifts the six buttons, and that the desk hides no festival for good. That's in layout.tests, at several sizes of window.
 - That Best calendar brings back the best calendar, in any tab, and that a refusal suggests an earlier month exactly when one would accept the decree. Both are played beside models.
 - That Start over and Best calendar pull every pin, and that Undo and Redo bring back calendar and pins together.
 - That Clear from here starts from the chosen month, that the desk gives the number repealed or the reason for a refusal, and that one Undo brings back exactly the calendar and pins. That's in clearing.tests, and beside the model in play.tests.
