@@ -1,11 +1,12 @@
 import test_tabs { css, open_tab, wait }
+import ./helpers { heading, press_keys, travel }
 
 with test_tabs
 
 test "a world can be finished from the keyboard" {
   tab = open_tab("/")
-  for key in ["a", "w", "d", "d", "a", "e", "e", "s"] { tab.press(key) }
-  expect tab.texts(css(".desk h3")) == ["Reed I 9 days"] and tab.is_visible("Receive your tablet")
+  press_keys(tab, "awddaees")
+  expect heading(tab) == "Reed I 9 days" and tab.is_visible("Receive your tablet")
   tab.press("ctrl+z")
   expect not tab.is_visible("Receive your tablet")
   tab.press("ctrl+shift+z")
@@ -19,7 +20,7 @@ test "keys make no decrees behind a dialog" {
   tab.press("w")
   tab.press("escape")
   tab.press("s")
-  expect tab.texts(css(".desk h3")) == ["Thaw I 9 days"]
+  expect heading(tab) == "Thaw I 9 days"
 }
 
 test "the rules warn that the nearest gold day may be out of reach" {
@@ -63,13 +64,12 @@ test "months and festivals can be picked on the spiral, on a desktop and on a ph
   tab = open_tab("/")
   (width, height) = each((1366, 768), (360, 740))
   tab.resize(width, height)
-  tab.click("Worlds")
-  tab.click(css("[data-world='6']"))
+  travel(tab, 6)
   tab.click(css("[aria-label='Blaze III'] text"))
-  expect tab.texts(css(".desk h3")) == ["Blaze III 12 days"]
+  expect heading(tab) == "Blaze III 12 days"
   wait(1s)
   tab.click(css("[aria-label='Wool Fair IV'] .token"))
-  expect tab.texts(css(".desk h3")) == ["Blaze IV 12 days"]
+  expect heading(tab) == "Blaze IV 12 days"
   expect not tab.overflows_horizontally(css("html"))
   expect not tab.bounding_box(css(".stage")).overlaps(tab.bounding_box(css(".desk")))
 }

@@ -1,7 +1,8 @@
 // Clear from here, as the keeper meets it on the page.
 import test_tabs { BrowserTab, css, open_tab }
 import ./helpers {
-  choose_month, decree_in, decrees, news, open_world, pin, press_keys, seals_of, watch,
+  choose_month, decree_in, decrees, heading, news, open_world, pin, press_keys, saved_text,
+  seals_of, watch,
 }
 
 with test_tabs
@@ -13,14 +14,12 @@ fn clear_from(tab: BrowserTab, month: Int) {
   tab.click(clear)
 }
 
-fn heading(tab: BrowserTab) -> Text { tab.texts(css(".desk h3")).join("") }
-
 test "with nothing to repeal, the button is disabled and the key does nothing" {
   tab = open_tab("/")
   before = news(tab)
   expect tab.is_disabled(clear)
   tab.press("c")
-  expect news(tab) == before and tab.is_disabled("Undo") and tab.stored(:local, "progress") is none
+  expect news(tab) == before and tab.is_disabled("Undo") and saved_text(tab) is none
 
   // An earlier month's decree doesn't count, and what could be redone still can be.
   press_keys(tab, "wdw")
@@ -95,10 +94,10 @@ test "clearing works after a reload, and leaves the same festival watched" {
 // Clearing from this month says just this, saves nothing, and isn't a step to undo.
 fn check_refused(tab: BrowserTab, month: Int, reason: Str) {
   tab.reload()
-  saved = tab.stored(:local, "progress")
+  saved = saved_text(tab)
   clear_from(tab, month)
   expect news(tab) == reason
-  expect tab.stored(:local, "progress") == saved and tab.is_disabled("Undo")
+  expect saved_text(tab) == saved and tab.is_disabled("Undo")
 }
 
 test "clearing stops at a pin, and leaves it in when it repeals only free decrees" {

@@ -1,8 +1,7 @@
-import test_tabs { BrowserTab, css, open_tab, wait }
+import test_tabs { css, open_tab, wait }
+import ./helpers { heading, news }
 
 with test_tabs
-
-fn heading(tab: BrowserTab) -> Text { tab.texts(css(".desk h3")).join("") }
 
 test "decrees change the chosen month alone" {
   tab = open_tab("/")
@@ -35,11 +34,11 @@ test "a refusal suggests an earlier month only when one has room" {
   )
   tab = open_tab("/")
   for button in [act, act, act] { tab.click(button) }
-  expect tab.texts(css(".news")) == [reason]
+  expect news(tab) == reason
   for button in ["Later month", act, act, act] { tab.click(button) }
-  expect tab.texts(css(".news")) == [reason]
+  expect news(tab) == reason
   for button in ["Earlier month", opposite, "Later month", act] { tab.click(button) }
-  expect tab.texts(css(".news")) == ["{reason} Try an earlier one."]
+  expect news(tab) == "{reason} Try an earlier one."
 }
 
 test "leap months can't outrun the sky" {

@@ -1,4 +1,5 @@
 import test_tabs { css, open_tab }
+import ./helpers { heading, news }
 
 with test_tabs
 
@@ -10,8 +11,8 @@ test "mending one year's festival loses the next, and the page says so" {
   tab.click("Lengthen")
   expect tab.texts(css(".standing")) == ["I kept", "II 1 day late"]
   expect tab.texts(css(".year.kept")) == ["I kept"]
-  expect tab.texts(css(".news"))
-    == ["Every later date slides 1 day on. Kept: Night of Lanterns I. Lost: Night of Lanterns II."]
+  expect news(tab)
+    == "Every later date slides 1 day on. Kept: Night of Lanterns I. Lost: Night of Lanterns II."
   expect tab.texts(css(".tally > span"))
     == ["1 of 2 festivals kept", "1 decree · it can be done in 2"]
 }
@@ -26,7 +27,7 @@ test "reversing a decree gives it back" {
 test "picking a festival chooses the last month that can move it" {
   tab = open_tab("/")
   tab.click("Night of Lanterns II: kept")
-  expect tab.texts(css(".desk h3")) == ["Thaw II 10 days"]
+  expect heading(tab) == "Thaw II 10 days"
   tab.click("Shorten")
   expect tab.texts(css(".standing")) == ["I 1 day early", "II 1 day early"]
 }

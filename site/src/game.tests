@@ -1,7 +1,10 @@
 import json
 import test_tabs { css, open_tab }
 import ./atlas { fewest_at, world_at, world_count }
-import ./helpers { decrees, open_world, travel }
+import ./helpers {
+  decrees, finish_in_three, heading, open_world, press_keys, put_save, saved_progress, seals_of,
+  travel,
+}
 import ./moon { lit_part }
 import ./progress { Progress }
 
@@ -43,7 +46,7 @@ test "leaving a large world in the middle of a slide leaves nothing of it behind
   tab.click("Leap month")
   travel(tab, 1)
   expect tab.count(css(".month")) == 8 and tab.count(css(".marker")) == 2
-  expect tab.texts(css(".desk h3")) == ["Thaw I 10 days"]
+  expect heading(tab) == "Thaw I 10 days"
   expect tab.texts(css(".hub .title")) == ["Night of Lanterns I"]
 }
 
@@ -69,17 +72,15 @@ test "starting over can still be undone after another tab has gone to another wo
 
 test "a decree keeps the results that another tab has saved, even before it has heard of them" {
   tab = open_tab("/")
-  tab.store(:local, "progress", `{"records":[[1,{"best":3}],[2,{"best":5}]]}`, is_heard: false)
+  put_save(tab, `{"records":[[1,{"best":3}],[2,{"best":5}]]}`, is_heard: false)
   tab.click("Lengthen")
-  tab.click("Worlds")
-  expect tab.count(css("[data-world='1'] .earned")) == 2
-  expect tab.count(css("[data-world='2'] .earned")) == 3
+  expect seals_of(tab, [1, 2]) == [2, 3]
 }
 
 test "a decree doesn't erase a calendar that another tab has saved, even one that it hasn't heard of" {
   tab = open_tab("/")
   months = `{"days":11},{"days":9}` + `,{"days":10}`.repeat(6)
-  tab.store(:local, "progress", `{"records":[[1,{"months":[` + months + "]}]]}", is_heard: false)
+  put_save(tab, `{"records":[[1,{"months":[` + months + "]}]]}", is_heard: false)
   tab.click("Leap month")
   expect decrees(tab) == "2 decrees" and tab.is_visible("Receive your tablet")
   expect tab.is_visible("Another tab has changed this calendar, so your move wasn’t made.")
@@ -90,11 +91,7 @@ test "a decree doesn't erase a calendar that another tab has saved, even one tha
 
 test "a damaged save gives a fresh calendar" {
   tab = open_tab("/")
-  tab.store(
-    :local,
-    "progress",
-    each("nonsense", `{"last_world":61}`, `{"records":[[1,{"months":[{"days":3}]}]]}`),
-  )
+  put_save(tab, each("nonsense", `{"last_world":61}`, `{"records":[[1,{"months":[{"days":3}]}]]}`))
   tab.reload()
   tab.click("Lengthen")
   expect tab.is_visible("World 1") and decrees(tab) == "1 decree"
@@ -110,8 +107,11 @@ test "the game can be played when nothing can be saved" {
 
 test "a world's seals are for the best calendar that was ever finished there" {
   tab = open_tab("/")
-  for button in ["Lengthen", "Later month", "Shorten", "Start over", "Worlds"] { tab.click(button) }
-  expect tab.count(css(".world .seals")) == 1 and tab.count(css("[data-world='1'] .earned")) == 3
+  press_keys(tab, "wds")
+  tab.click("Start over")
+  expect seals_of(tab, [1]) == [3]
+  tab.click("Worlds")
+  expect tab.count(css(".world .seals")) == 1
 }
 
 test "a festival's card draws the moon that it needs" {
@@ -122,21 +122,18 @@ test "a festival's card draws the moon that it needs" {
 
 test "a worse finish doesn't take away a seal" {
   tab = open_tab("/")
-  for key in ["w", "d", "s", "d", "d", "d", "d", "e"] { tab.press(key) }
+  press_keys(tab, "wdsdddde")
   expect tab.is_visible("Receive your tablet") and decrees(tab) == "3 decrees"
-  tab.click("Worlds")
-  expect tab.count(css("[data-world='1'] .earned")) == 3
+  expect seals_of(tab, [1]) == [3]
 }
 
 test "what's saved is the calendar, and just the result that it earned" {
   tab = open_tab("/")
-  for key in ["w", "d", "d", "d", "d", "d", "e", "a", "a", "a", "a", "s"] { tab.press(key) }
+  finish_in_three(tab)
   months = `[{"days":11},{"days":9},{"days":10},{"days":10},{"days":10},{"days":10,"leap_days":7},{"days":10},{"days":10}]`
   expected = `{"records":[[1,{"best":3,"months":` + months + `,"best_months":` + months + "}]]}"
-  expect json.try_decode<Progress>(tab.stored(:local, "progress") else "")
-    == json.decode<Progress>(expected)
-  tab.click("Worlds")
-  expect tab.count(css("[data-world='1'] .earned")) == 2
+  expect saved_progress(tab) == json.decode<Progress>(expected)
+  expect seals_of(tab, [1]) == [2]
 }
 
 // The page makes its worlds in JavaScript, which the tests of the atlas don't run.

@@ -2,7 +2,7 @@
 import random
 import test_tabs { BoundingBox, BrowserTab, css, wait }
 import ./atlas { world_at }
-import ./helpers { decrees, news, open_world, press_keys }
+import ./helpers { decrees, key_for, news, open_world, press_keys }
 import ./words { occasion_title }
 
 with test_tabs
@@ -70,10 +70,7 @@ test "long news moves none of the buttons, and the desk grows to show it whole" 
 fn finish_by_hints(tab: BrowserTab) {
   while not tab.is_visible("Receive your tablet") {
     tab.press("h")
-    hint = news(tab)
-    tab.press(
-      if hint.contains("lengthen") { "w" } else if hint.contains("shorten") { "s" } else { "e" }
-    )
+    tab.press(key_for(news(tab)))
   }
 }
 

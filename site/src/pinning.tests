@@ -1,7 +1,8 @@
 // Pins, as the keeper meets them on the page.
 import test_tabs { BrowserTab, css, open_tab }
 import ./helpers {
-  choose_month, decrees, news, open_save, pin, press_keys, seals_of, travel, watch,
+  altered_save, choose_month, decrees, heading, news, open_save, pin, press_keys, put_save,
+  saved_text, seals_of, travel, watch,
 }
 
 with test_tabs
@@ -32,7 +33,7 @@ test "a pin holds one year's festival, refuses the months before it, and costs n
   expect not is_pinned(tab, second) and is_pinned(tab, first)
   for button in ["Lengthen", "Shorten", "Leap month"] {
     tab.click(button)
-    expect news(tab) == refusal(first) and tab.texts(css(".desk h3")) == ["Thaw I 11 days"]
+    expect news(tab) == refusal(first) and heading(tab) == "Thaw I 11 days"
   }
 
   expect tab.count(css(".acts .refused")) == 3
@@ -119,19 +120,23 @@ test "no move is made in a tab that has missed a pin, or the pulling of one" {
   for step in ["Shorten", "Undo"] { tab.click(step) }
   watch(tab, second)
   (bare, pinned) = (`"pins":[]`, `"pins":[{"feast":"lanterns","year":0}]`)
-  ours = tab.stored(:local, "progress") else panic("nothing is saved")
-  theirs = if was_pinned { ours.replace(pinned, bare) } else { ours.replace(bare, pinned) }
-  tab.store(:local, "progress", theirs, is_heard: false)
+  theirs = if was_pinned {
+    altered_save(tab, pinned, bare)
+  } else {
+    altered_save(tab, bare, pinned)
+  }
+
+  put_save(tab, theirs, is_heard: false)
   tab.click(button)
   expect news(tab) == "Another tab has changed this calendar, so your move wasn’t made."
-  expect tab.stored(:local, "progress") == theirs and tab.is_disabled("Undo")
+  expect saved_text(tab) == theirs and tab.is_disabled("Undo")
   expect is_pinned(tab, first) != was_pinned and not is_pinned(tab, second)
 }
 
 test "a tab that has missed a world's very first move, a pin, can't decree, and then shows it" {
   tab = open_tab("/")
   text = `{"records":[[1,{"pins":[{"feast":"lanterns","year":1}]}]]}`
-  tab.store(:local, "progress", text, is_heard: false)
+  put_save(tab, text, is_heard: false)
   tab.click("Lengthen")
   expect news(tab).starts_with("Another tab") and decrees(tab) == "0 decrees"
   expect tab.texts(css(".year.pinned")) == ["II kept"] and tab.is_disabled("Undo")
@@ -168,8 +173,7 @@ test "a pin that's saved twice is pulled at once, and a stray one beside it does
 test "pins outlast a stray character in another world's entry" {
   tab = open_tab("/")
   pin(tab, second)
-  sound = tab.stored(:local, "progress") else panic("nothing is saved")
-  tab.store(:local, "progress", sound.replace(`"records":[`, `"records":[[3,{"best:4}],`))
+  put_save(tab, altered_save(tab, `"records":[`, `"records":[[3,{"best:4}],`))
   tab.reload()
   expect news(tab).starts_with("Some of your saved") and is_pinned(tab, second)
 }
@@ -186,7 +190,7 @@ test "a pin shows on its card and its marker, and bakes the months before its ow
     == ["Thaw I +1", "Reed I −1", "Sheaf I", "Frost I", "Thaw II"]
   expect tab.count(css("[aria-description='Fixed by a pin']")) == 5
   tab.click(css("[aria-label='Sheaf I'] .tile"))
-  expect tab.texts(css(".desk h3")) == ["Sheaf I 10 days"]
+  expect heading(tab) == "Sheaf I 10 days"
   tab.click("Start over")
   expect tab.count(css(".fixed, .pinned, .pinhead, [aria-label$='pinned'], [aria-description]"))
     == 0

@@ -2,7 +2,7 @@
 import random
 import test_tabs { BrowserTab, css, wait }
 import ./atlas { world_at }
-import ./helpers { choose_month, news, open_world, outlook, watch }
+import ./helpers { choose_month, decrees, key_for, month_tile, news, open_world, outlook, watch }
 import ./spiral { Spiral }
 import ./world { Festival, World }
 
@@ -192,8 +192,8 @@ fn check_months(tab: BrowserTab, model: Model) {
   }
 
   expect tab.count(css(".leap")) == model.changes.count(it => it.has_leap)
-  decrees = model.changes.sum(it => it.days.abs()) + model.changes.count(it => it.has_leap)
-  expect tab.texts(css(".tally strong"))[1] == decrees.with_noun("decree", "decrees")
+  count = model.changes.sum(it => it.days.abs()) + model.changes.count(it => it.has_leap)
+  expect decrees(tab) == count.with_noun("decree", "decrees")
 }
 
 fn check_festivals(tab: BrowserTab, model: Model) {
@@ -218,8 +218,6 @@ fn check_festivals(tab: BrowserTab, model: Model) {
   expect tab.texts(css(".tally strong"))[0] == "{kept.size} of {standings.size}"
   expect tab.is_visible("Receive your tablet") == (kept == standings)
 }
-
-fn month_tile(index: Int) -> Text { ".month:has(#month-{index})" }
 
 fn check_page(tab: BrowserTab, model: Model) {
   wait(2s)
@@ -290,19 +288,21 @@ test "the desk says to try an earlier month exactly when one would accept the sa
   }
 }
 
+fn month_named(tab: BrowserTab, model: Model, hint: Str) -> Int {
+  titles = List.filled_by(model.changes.size, index => tab.name_of(css(month_tile(index))))
+  titles.find_where(title => hint.ends_with(" {title}.")) else panic("the hint names no month")
+}
+
 test "doing just what the hints say finishes a large world, with three seals" {
   set_time_limit(240s)
   (number, fewest) = each((6, 9), (34, 16))
   tab = open_world(number)
   tab.set_frame_rate(2)
   var model = Model(world_at(number))
-  titles = List.filled_by(model.changes.size, index => tab.name_of(css(month_tile(index))))
   for _ in 0..fewest {
     tab.click("Hint")
-    hint = tab.texts(css(".news")).join("")
-    month =
-      titles.find_where(title => hint.ends_with(" {title}.")) else panic("the hint names no month")
-    key = if hint.contains("lengthen") { "w" } else if hint.contains("shorten") { "s" } else { "e" }
+    hint = news(tab)
+    (month, key) = (month_named(tab, model, hint), key_for(hint))
     expect key != "e" or hint.contains("put a leap month after")
     tab.press(key)
     model.press(key, month)
@@ -335,10 +335,7 @@ fn follow_hint(tab: BrowserTab, edit model: Model) -> Bool {
   }
 
   if hint == "The astronomer wouldn’t change a thing." { return false }
-  titles = List.filled_by(model.changes.size, index => tab.name_of(css(month_tile(index))))
-  month =
-    titles.find_where(title => hint.ends_with(" {title}.")) else panic("the hint names no month")
-  key = if hint.contains("lengthen") { "w" } else if hint.contains("shorten") { "s" } else { "e" }
+  (month, key) = (month_named(tab, model, hint), key_for(hint))
   expect model.accepts(key, month)
   tab.press(key)
   model.press(key, month)

@@ -1,8 +1,7 @@
 import json
 import test_tabs { css }
-import ./astronomer { advice }
 import ./atlas { fewest_at, world_at, world_count }
-import ./helpers { decrees, finish_in_three, open_save, seals_of, travel }
+import ./helpers { advised_finish, decrees, finish_in_three, open_save, seals_of, travel }
 
 test "a saved result that nobody could have earned counts as none" with test_tabs {
   tab = open_save(`{"records":[[1,{"best":-4}]]}`)
@@ -16,9 +15,7 @@ type Months = missing | misfit | unfinished | best_finish | worse_finish
 
 // A world's best finish, with a needless decree in its last month for a worse one.
 fn months_of(kind: Months, world: World) -> List<Month> {
-  var calendar = Calendar(world.custom())
-  while advice(world, calendar) is some(decree) { calendar = calendar.after(decree) }
-  var months = copy calendar.months
+  var months = advised_finish(world).months
   match kind {
     :missing => months.clear()
     :misfit => months.push(Month { days: world.month_days })

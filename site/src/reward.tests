@@ -1,15 +1,11 @@
-import test_tabs { BrowserTab, css, open_tab }
+import test_tabs { css, open_tab }
+import ./helpers { open_world, press_keys }
 
 with test_tabs
 
-fn play(buttons: [Str]) -> BrowserTab {
-  tab = open_tab("/")
-  for button in buttons { tab.click(button) }
-  tab
-}
-
 test "the tablet is offered only while every festival is kept" {
-  tab = play(["Lengthen", "Later month"])
+  tab = open_tab("/")
+  press_keys(tab, "wd")
   expect not tab.is_visible("Receive your tablet")
   tab.click("Shorten")
   expect tab.is_visible("Receive your tablet")
@@ -19,9 +15,8 @@ test "the tablet is offered only while every festival is kept" {
 }
 
 test "the tablet records the keeper's own calendar" {
-  tab = play(["Lengthen", "Later month", "Shorten"])
-  for _ in 0..5 { tab.click("Later month") }
-  tab.click("Leap month")
+  tab = open_tab("/")
+  press_keys(tab, "wdsddddde")
   tab.click("Receive your tablet")
   expect tab.texts(css("[data-year='0'] .entry")) == ["Thaw 11", "Reed 9", "Sheaf 10", "Frost 10"]
   expect tab.texts(css("[data-year='1'] .entry"))
@@ -35,14 +30,18 @@ test "the tablet records the keeper's own calendar" {
 }
 
 test "a best calendar has three seals, and leads on to the next world" {
-  tab = play(["Lengthen", "Later month", "Shorten", "Receive your tablet"])
+  tab = open_tab("/")
+  press_keys(tab, "wds")
+  tab.click("Receive your tablet")
   expect tab.count(css(".stamp")) == 3 and tab.has_text(css(".praise"), "No keeper could")
   tab.click("Next world")
   expect tab.is_visible("World 2") and tab.count(css("#tablet")) == 0
 }
 
 test "the tablet is saved as a picture that stands alone" {
-  tab = play(["Lengthen", "Later month", "Shorten", "Receive your tablet", "Save the tablet"])
+  tab = open_tab("/")
+  press_keys(tab, "wds")
+  for button in ["Receive your tablet", "Save the tablet"] { tab.click(button) }
   [file] = tab.downloads() else panic("there should be one download")
   expect file.name == "First Light.svg"
   expect file.text().contains(`xmlns="http://www.w3.org/2000/svg"`)
@@ -50,15 +49,8 @@ test "the tablet is saved as a picture that stands alone" {
 }
 
 test "a festival that's held once is pressed into its own year alone" {
-  tab = play(["Worlds", css("[data-world='5']")])
-  for move in ">>>>L>SL>L>S>>>L>>>S>L".bytes {
-    tab.click(match move {
-      'S' => "Shorten"
-      'L' => "Leap month"
-      else => "Later month"
-    })
-  }
-
+  tab = open_world(5)
+  press_keys(tab, "ddddedsededsdddedddsde")
   tab.click("Receive your tablet")
   expect tab.texts(css("[data-year='2'] .feast-day")) == ["4th", "8th"]
   expect tab.texts(css("[data-year='3'] .feast-day")) == ["4th", "3rd", "8th"]

@@ -1,11 +1,11 @@
 // Opens saves that have been damaged.
 import json
-import test_tabs { css, open_tab }
-import ./astronomer { advice }
+import test_tabs { open_tab }
 import ./atlas { WorldNumber, custom_at, world_at }
 import ./calendar { Calendar }
 import ./helpers {
-  decrees, finish_in_three, news, open_save, open_world, press_keys, seals_of, travel,
+  advised_finish, altered_save, decrees, finish_in_three, news, open_save, open_world, press_keys,
+  put_save, saved_progress, seals_of, travel, unread_text,
 }
 import ./progress { Pin, Progress, Record }
 
@@ -16,12 +16,12 @@ const warning = "Some of your saved progress couldn’t be read."
 test "a damaged entry costs only its own world, and the keeper is told until a move is saved" {
   text = `{"last_world":2,"records":[[1,{"best":2}],[2,{"best":6}],[3,{"months":[{"days":"x"}]}]]}`
   tab = open_save(text)
-  expect tab.is_visible("World 2") and tab.texts(css(".news")) == [warning]
+  expect tab.is_visible("World 2") and news(tab) == warning
   expect seals_of(tab, [1, 2, 3]) == [3, 2, 0]
   tab.click("Lengthen")
   tab.reload()
   expect decrees(tab) == "1 decree" and seals_of(tab, [1, 2, 3]) == [3, 2, 0]
-  expect not tab.is_visible(warning) and tab.stored(:local, "progress.unread") == text
+  expect not tab.is_visible(warning) and unread_text(tab) == text
 }
 
 test "a last world that can't be read means the first, and costs nothing else" {
@@ -36,15 +36,13 @@ test "text that isn't a save starts afresh, and is set aside" {
   expect tab.is_visible("World 1") and tab.is_visible(warning) and seals_of(tab, [1]) == [0]
   tab.click("Lengthen")
   tab.reload()
-  expect not tab.is_visible(warning) and tab.stored(:local, "progress.unread") == text
+  expect not tab.is_visible(warning) and unread_text(tab) == text
 }
 
 // The keeper has finished the world in the fewest decrees, and started over.
 fn played(number: WorldNumber) -> Record {
   world = world_at(number)
-  plain = Calendar(world.custom())
-  var best = plain
-  while advice(world, best) is some(decree) { best = best.after(decree) }
+  (plain, best) = (Calendar(world.custom()), advised_finish(world))
   Record { months: plain.months, best: best.decree_count(), best_months: best.months }
 }
 
@@ -87,19 +85,18 @@ test "no damage to one entry costs another world its calendar, best calendar or 
   expect tab.is_visible("World 4") and tab.is_visible(warning)
   expect seals_of(tab, [1, 2, 3, 4]) == [1, 2, 3, 4].map(it => if records.has(it) { 3 } else { 0 })
   travel(tab, 5)
-  expect json.try_decode<Progress>(tab.stored(:local, "progress") else "")
-    == Progress { last_world: 5, records }
-  expect tab.stored(:local, "progress.unread") == text
+  expect saved_progress(tab) == Progress { last_world: 5, records }
+  expect unread_text(tab) == text
 }
 
 test "nor does damage that's done while the page is open, whether or not the tab has heard of it" {
   tab = open_world(2)
   text = `{"last_world":2,"records":[[3,"x"],` + json.encode((1, played(1))) + "]}"
-  tab.store(:local, "progress", text, is_heard: each(true, false))
+  put_save(tab, text, is_heard: each(true, false))
   for button in ["Lengthen", "Lengthen"] { tab.click(button) }
   tab.reload()
   expect decrees(tab) == "2 decrees" and seals_of(tab, [1]) == [3]
-  expect tab.stored(:local, "progress.unread") == text
+  expect unread_text(tab) == text
   travel(tab, 1)
   tab.click("Best calendar")
   expect tab.is_visible("Receive your tablet")
@@ -111,7 +108,7 @@ test "a best calendar that doesn't fit or doesn't finish counts as none, with no
   expect not tab.is_visible(warning) and tab.is_disabled("Best calendar")
   expect seals_of(tab, [1]) == [2]
   finish_in_three(tab)
-  expect tab.is_disabled("Best calendar") and tab.stored(:local, "progress.unread") is none
+  expect tab.is_disabled("Best calendar") and unread_text(tab) is none
 }
 
 test "a stray character in one entry costs only its own world" {
@@ -151,7 +148,7 @@ fn check_reported(text: Str, world: Int, seals: [Int]) {
   expect news(tab) == warning and tab.is_visible("World {world}") and decrees(tab) == "0 decrees"
   expect seals_of(tab, [1, 2]) == seals
   tab.click("Lengthen")
-  expect tab.stored(:local, "progress.unread") == text
+  expect unread_text(tab) == text
   tab.reload()
   expect news(tab).starts_with("Pick a month") and seals_of(tab, [1, 2]) == seals
 }
@@ -171,9 +168,9 @@ test "a present calendar that doesn't fit its world is damage, even if that worl
   tab = open_world(2)
   press_keys(tab, "ww")
   travel(tab, 1)
-  sound = tab.stored(:local, "progress") else panic("nothing is saved")
+  damaged = altered_save(tab, `"days":12`, `"days":13`)
   tab.close()
-  check_reported(sound.replace(`"days":12`, `"days":13`), 1, [0, 0])
+  check_reported(damaged, 1, [0, 0])
   next = open_tab("/")
   travel(next, 2)
   expect decrees(next) == "0 decrees"
@@ -184,7 +181,7 @@ test "a part that's only missing isn't damage" {
   expect tab.is_visible("World 2") and news(tab).starts_with("Pick a month")
   tab.click("Lengthen")
   tab.reload()
-  expect news(tab).starts_with("Pick a month") and tab.stored(:local, "progress.unread") is none
+  expect news(tab).starts_with("Pick a month") and unread_text(tab) is none
   expect seals_of(tab, [1, 2]) == [3, 2]
 }
 

@@ -1,9 +1,11 @@
 // Plays while the browser's storage is full, and after there's room again.
-import json
 import random
 import test_tabs { BrowserTab, css, open_tab }
 import ./atlas { custom_at, world_at }
-import ./helpers { choose_month, decrees, news, press_keys, seals_of, travel }
+import ./helpers {
+  altered_save, choose_month, decrees, heading, news, press_keys, put_save, saved_progress,
+  saved_text, seals_of, travel, unread_text,
+}
 import ./progress { Progress }
 
 with test_tabs
@@ -52,11 +54,11 @@ test "another tab's calendar stands, but the finish that this tab couldn't save 
   press_keys(tab, "wds")
   tab.set_storage_full(false)
   theirs = `{"records":[[1,{"months":[{"days":8}` + `,{"days":10}`.repeat(7) + "]}]]}"
-  tab.store(:local, "progress", theirs, is_heard: is_heard)
+  put_save(tab, theirs, is_heard: is_heard)
   tab.click("Leap month")
   expect news(tab).starts_with("Another tab") == not is_heard and not says_unsaved(tab)
   tab.reload()
-  expect tab.texts(css(".desk h3")) == ["Thaw I 8 days"] and seals_of(tab, [1]) == [3]
+  expect heading(tab) == "Thaw I 8 days" and seals_of(tab, [1]) == [3]
   expect decrees(tab) == (if is_heard { "3 decrees" } else { "2 decrees" })
   tab.click("Best calendar")
   expect tab.is_visible("Receive your tablet")
@@ -81,7 +83,7 @@ test "unsaved moves outlast clearing the storage to make room, and can still be 
   tab.set_storage_full(true)
   press_keys(tab, "dsp")
   tab.set_storage_full(false)
-  tab.store(:local, "progress", none)
+  put_save(tab, none)
   tab.click("Undo")
   tab.reload()
   expect decrees(tab) == "2 decrees" and seals_of(tab, [1]) == [3]
@@ -116,17 +118,16 @@ test "a damaged save stays as it is until there's room to set it aside" {
   // This moves the test to Chromium, whose full storage still takes a shorter text.
   _ = tab.bounding_box("Undo")
   press_keys(tab, "wds")
-  sound = tab.stored(:local, "progress") else panic("nothing is saved")
-  damaged = sound.replace(`"best":2`, `"best":x`)
-  tab.store(:local, "progress", damaged)
+  damaged = altered_save(tab, `"best":2`, `"best":x`)
+  put_save(tab, damaged)
   tab.store(:local, "filler", "x".repeat(quota - damaged.size - 300))
   tab.reload()
   tab.click("Lengthen")
-  expect tab.stored(:local, "progress") == damaged
+  expect saved_text(tab) == damaged
   expect decrees(tab) == "1 decree" and says_unsaved(tab)
   tab.store(:local, "filler", none)
   press_keys(tab, "ds")
-  expect tab.stored(:local, "progress.unread") == damaged and not says_unsaved(tab)
+  expect unread_text(tab) == damaged and not says_unsaved(tab)
   tab.reload()
   expect decrees(tab) == "2 decrees" and seals_of(tab, [1]) == [3]
 }
@@ -186,7 +187,7 @@ fn Model.toggle(edit self, who: Int, tab: BrowserTab, which: Int) {
 }
 
 fn check_storage(tab: BrowserTab, expected: Work) {
-  found = json.decode<Progress>(tab.stored(:local, "progress") else `{}`)
+  found = if saved_text(tab) is none { Progress {} } else { saved_progress(tab) }
   expect found.last_world == (expected.visited else 1)
   expect found.best(1) == expected.finishes.min()
   expect found.best_calendar(1, world_at(1))?.decree_count() == expected.finishes.min()

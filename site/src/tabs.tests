@@ -4,7 +4,7 @@ import json
 import random
 import test_tabs { BrowserTab, css, open_tab }
 import ./calendar { Month }
-import ./helpers { decrees, press_keys, travel }
+import ./helpers { decrees, heading, news, press_keys, put_save, saved_progress, travel }
 import ./progress { Progress, Record }
 
 with test_tabs
@@ -43,7 +43,7 @@ fn make(tab: BrowserTab, move: Move) {
 }
 
 fn check_page(tab: BrowserTab, model: Model) {
-  expect tab.texts(css(".desk h3")) == ["Thaw I {model.days} days"]
+  expect heading(tab) == "Thaw I {model.days} days"
   expect tab.is_disabled("Undo") == model.past.is_empty()
   expect tab.is_disabled("Redo") == model.undone.is_empty()
 }
@@ -56,7 +56,7 @@ test "a tab keeps its moves until another changes the very same calendar" {
   var model = Model {}, rng = random.new(each(1, 2))
   for turn in 0..60 {
     move = Move.all[rng.below(Move.all.size)]
-    news = tab.texts(css(".news"))
+    before = news(tab)
     match rng.below(8) {
       0 => {
         make(twin, if model.days < 12 { :lengthen } else { :shorten })
@@ -64,7 +64,7 @@ test "a tab keeps its moves until another changes the very same calendar" {
       }
       1 | 2 => {
         if turn % 3 == 0 { travel(away, 2 + turn % 2) } else { away.press("e") }
-        expect tab.texts(css(".news")) == news
+        expect news(tab) == before
       }
       else => {
         make(tab, move)
@@ -74,10 +74,6 @@ test "a tab keeps its moves until another changes the very same calendar" {
 
     check_page(tab, model)
   }
-}
-
-fn saved_progress(tab: BrowserTab) -> Progress {
-  json.decode<Progress>(tab.stored(:local, "progress") else panic("nothing is saved"))
 }
 
 test "no move replaces a calendar that its tab hasn't seen, or is stopped by another world's" {
@@ -94,7 +90,7 @@ test "no move replaces a calendar that its tab hasn't seen, or is stopped by ano
   var progress = saved_progress(tab)
   theirs = Record { months: [Month { days: 8 }] + List.filled(month_count - 1, Month { days: 10 }) }
   progress.records[number] = theirs
-  tab.store(:local, "progress", json.encode(progress), is_heard: false)
+  put_save(tab, json.encode(progress), is_heard: false)
   tab.click(button_for(move))
   if number == 1 { model = Model { days: 8 } } else { model.make(move) }
   expect saved_progress(tab).records.get(number) == theirs
@@ -109,7 +105,7 @@ test "the best calendar doesn't replace one that its tab hasn't seen either" {
   tab.click("Start over")
   var progress = saved_progress(tab)
   progress.records[1].months[0].days = 8
-  tab.store(:local, "progress", json.encode(progress), is_heard: false)
+  put_save(tab, json.encode(progress), is_heard: false)
   tab.click("Best calendar")
   expect saved_progress(tab) == progress and tab.has_text(css(".news"), "Another tab")
   expect tab.is_disabled("Undo") and not tab.is_visible("Receive your tablet")
@@ -125,10 +121,10 @@ test "clearing reaches another tab, and doesn't replace a calendar that its own 
   expect twin.is_disabled("Undo") and tab.is_enabled("Undo")
   var progress = saved_progress(tab)
   progress.records[1].months[7].days = 8
-  tab.store(:local, "progress", json.encode(progress), is_heard: false)
+  put_save(tab, json.encode(progress), is_heard: false)
   press_keys(tab, "ac")
   expect saved_progress(tab) == progress and tab.has_text(css(".news"), "Another tab")
   expect tab.is_disabled("Undo")
   tab.press("c")
-  expect tab.texts(css(".news")) == ["3 decrees are repealed, from Reed I on."]
+  expect news(tab) == "3 decrees are repealed, from Reed I on."
 }

@@ -1,6 +1,6 @@
 import test_tabs { BrowserTab, css, open_tab, wait }
 import ./atlas { world_at }
-import ./helpers { open_world }
+import ./helpers { decrees, open_world, press_keys }
 import ./moon { lit_part }
 import ./spiral { Spiral }
 
@@ -60,20 +60,20 @@ fn sky_as_drawn(tab: BrowserTab) -> List<Text> {
 
 test "no decree in any month moves a moon, a season or a market, however many stand" {
   set_time_limit(120s)
-  (number, decrees) = each((1, 16), (6, 40), (20, 40))
+  (number, count) = each((1, 16), (6, 40), (20, 40))
   tab = open_world(number)
   tab.set_frame_rate(2)
   (parts, almanac) = (sky_as_drawn(tab), tab.texts(css(".almanac li")))
   for month in 0..tab.count(css(".month")) {
     // Each month gets two decrees that stand, of every kind in turn.
-    for key in ["sed", "ssd", "eessd", "wwd"][month % 4].chars { tab.press("{key}") }
+    press_keys(tab, ["sed", "ssd", "eessd", "wwd"][month % 4])
     wait(1s)
     expect tab.count(css(parts.join(", "))) == parts.size
     expect tab.count(css(".day path")) == parts.size
     expect tab.texts(css(".almanac li")) == almanac
   }
 
-  expect tab.texts(css(".tally strong"))[1] == "{decrees} decrees"
+  expect decrees(tab) == "{count} decrees"
 }
 
 fn is_framing(tab: BrowserTab, festival: Str, day: F64) -> Bool {
