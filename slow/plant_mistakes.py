@@ -30,7 +30,7 @@ MISTAKES = [
      test("desk", "each button says")),
     ("a card always draws a full moon", "emblems",
      "age={phase.age()}", "age={phase.age() * 0.0 + 0.5}",
-     test("game", "draws the moon")),
+     test("festivals", "draws the moon")),
     ("a worse finish replaces a better one", "progress",
      "min(shown, stated else shown)", "if stated == 99 { 99 } else { shown }",
      test("best_calendar", "seals that were saved")),
@@ -159,7 +159,7 @@ MISTAKES = [
      proof("pins")),
     ("another tab's pin leaves Undo as it was", "game",
      "if @position != @last_seen {", "if @calendar != @last_seen.calendar {",
-     test("pinning", "tabs share pins")),
+     test("tabs", "tabs share pins")),
     ("a saved pin holds in every year", "progress",
      "year: occasion.year }", "year: occasion.year * 0 }",
      test("pinning", "holds one year")),

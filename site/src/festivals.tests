@@ -1,5 +1,7 @@
+// The festivals' cards and the tally.
 import test_tabs { css, open_tab }
-import ./helpers { heading, news }
+import ./helpers { heading, news, travel }
+import ./moon { lit_part }
 
 with test_tabs
 
@@ -30,4 +32,26 @@ test "picking a festival chooses the last month that can move it" {
   expect heading(tab) == "Thaw II 10 days"
   tab.click("Shorten")
   expect tab.texts(css(".standing")) == ["I 1 day early", "II 1 day early"]
+}
+
+// The vigil is on days 45, 100 and 155. Winter is the last 15 days of each 60, and the new moons in
+// or near it are on days 45, 56, 101, 112, 157 and 168.
+test "a festival with two needs shows how far it is from each, and from both" {
+  tab = open_tab("/")
+  travel(tab, 4)
+  expect tab.texts(css(".heading .need")) == ["spring", "market day", "new moon", "winter"]
+  expect tab.texts(css(".standing")) == [
+    "I kept", "II kept", "III 3 days early",
+    "I 1 day early", "II kept", "III 1 day late",
+    "I kept", "II 12 days early", "III 13 days early",
+  ]
+  expect tab.texts(css(".part")) == ["✓", "✓", "+1", "+5", "+2", "+10"]
+  expect tab.texts(css(".tally > span"))
+    == ["4 of 9 festivals kept", "0 decrees · it can be done in 6"]
+}
+
+test "a festival's card draws the moon that it needs" {
+  tab = open_tab("/")
+  travel(tab, 6)
+  expect tab.attribute(css(".heading .moon path"), "d") == lit_part(0.75)
 }

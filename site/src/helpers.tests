@@ -120,6 +120,13 @@ pub fn key_for(hint: Str) -> Text {
 // Picks a festival by its card, whatever its standing.
 pub fn watch(tab: BrowserTab, title: Str) { tab.click(css(".year[aria-label^='{title}:']")) }
 
+// Picks a festival, and reads whether the desk offers to unpin it.
+pub fn is_pinned(tab: BrowserTab, title: Str) -> Bool {
+  watch(tab, title)
+  expect tab.is_visible("Pin") != tab.is_visible("Unpin")
+  tab.is_visible("Unpin")
+}
+
 pub fn pin(tab: BrowserTab, title: Str) {
   watch(tab, title)
   tab.click("Pin")

@@ -1,20 +1,13 @@
 // Pins, as the keeper meets them on the page.
 import test_tabs { BrowserTab, css, open_tab }
 import ./helpers {
-  altered_save, choose_month, decrees, heading, news, open_save, pin, press_keys, put_save,
-  saved_text, seals_of, travel, watch,
+  choose_month, decrees, heading, is_pinned, news, open_save, pin, press_keys, seals_of, travel,
 }
 
 with test_tabs
 
 const first = "Night of Lanterns I"
 const second = "Night of Lanterns II"
-
-fn is_pinned(tab: BrowserTab, title: Str) -> Bool {
-  watch(tab, title)
-  expect tab.is_visible("Pin") != tab.is_visible("Unpin")
-  tab.is_visible("Unpin")
-}
 
 fn refusal(title: Str) -> Text { "That would move {title}, which is pinned." }
 
@@ -99,49 +92,6 @@ test "Best calendar pulls every pin, and one Undo brings back both calendar and 
   expect decrees(tab) == "3 decrees" and is_pinned(tab, first) and is_pinned(tab, second)
 }
 
-test "tabs share pins, and only a change to this world's costs a tab its Undo" {
-  (tab, other) = (open_tab("/"), open_tab("/"))
-  press_keys(tab, "wds")
-  for title in [second, first] { pin(tab, title) }
-  expect is_pinned(other, second) and is_pinned(other, first)
-  travel(other, 2)
-  other.click("Lengthen")
-  travel(other, 1)
-  expect tab.is_enabled("Undo")
-  other.click("Unpin")
-  expect tab.is_disabled("Undo") and not is_pinned(tab, first) and is_pinned(tab, second)
-}
-
-test "no move is made in a tab that has missed a pin, or the pulling of one" {
-  set_time_limit(120s)
-  button = each("Lengthen", "Pin", "Start over", "Clear from here", "Best calendar", "Undo", "Redo")
-  (tab, was_pinned) = (open_tab("/"), each(false, true))
-  press_keys(tab, if was_pinned { "wpdsdddds" } else { "wdsdddds" })
-  for step in ["Shorten", "Undo"] { tab.click(step) }
-  watch(tab, second)
-  (bare, pinned) = (`"pins":[]`, `"pins":[{"feast":"lanterns","year":0}]`)
-  theirs = if was_pinned {
-    altered_save(tab, pinned, bare)
-  } else {
-    altered_save(tab, bare, pinned)
-  }
-
-  put_save(tab, theirs, is_heard: false)
-  tab.click(button)
-  expect news(tab) == "Another tab has changed this calendar, so your move wasn’t made."
-  expect saved_text(tab) == theirs and tab.is_disabled("Undo")
-  expect is_pinned(tab, first) != was_pinned and not is_pinned(tab, second)
-}
-
-test "a tab that has missed a world's very first move, a pin, can't decree, and then shows it" {
-  tab = open_tab("/")
-  text = `{"records":[[1,{"pins":[{"feast":"lanterns","year":1}]}]]}`
-  put_save(tab, text, is_heard: false)
-  tab.click("Lengthen")
-  expect news(tab).starts_with("Another tab") and decrees(tab) == "0 decrees"
-  expect tab.texts(css(".year.pinned")) == ["II kept"] and tab.is_disabled("Undo")
-}
-
 fn open_with_pins(pins: Str) -> BrowserTab {
   open_save(`{"records":[[1,{"best":2,"pins":[` + pins + "]}]]}")
 }
@@ -168,14 +118,6 @@ test "a pin that's saved twice is pulled at once, and a stray one beside it does
   expect is_pinned(tab, second)
   tab.click("Unpin")
   expect tab.is_disabled("Start over")
-}
-
-test "pins outlast a stray character in another world's entry" {
-  tab = open_tab("/")
-  pin(tab, second)
-  put_save(tab, altered_save(tab, `"records":[`, `"records":[[3,{"best:4}],`))
-  tab.reload()
-  expect news(tab).starts_with("Some of your saved") and is_pinned(tab, second)
 }
 
 test "a pin shows on its card and its marker, and bakes the months before its own" {

@@ -1,12 +1,40 @@
+// What's saved, and the results and seals that it holds.
 import json
-import test_tabs { css }
+import test_tabs { css, open_tab }
 import ./atlas { fewest_at, world_at, world_count }
-import ./helpers { advised_finish, decrees, finish_in_three, open_save, seals_of, travel }
+import ./helpers {
+  advised_finish, decrees, finish_in_three, open_save, press_keys, saved_progress, seals_of, travel,
+}
+
+test "a world's seals are for the best calendar that was ever finished there" with test_tabs {
+  tab = open_tab("/")
+  press_keys(tab, "wds")
+  tab.click("Start over")
+  expect seals_of(tab, [1]) == [3]
+  tab.click("Worlds")
+  expect tab.count(css(".world .seals")) == 1
+}
+
+test "a worse finish doesn't take away a seal" with test_tabs {
+  tab = open_tab("/")
+  press_keys(tab, "wdsdddde")
+  expect tab.is_visible("Receive your tablet") and decrees(tab) == "3 decrees"
+  expect seals_of(tab, [1]) == [3]
+}
 
 test "a saved result that nobody could have earned counts as none" with test_tabs {
   tab = open_save(`{"records":[[1,{"best":-4}]]}`)
   expect seals_of(tab, [1]) == [0] and tab.has_text(css(".news"), "Pick a month")
   finish_in_three(tab)
+  expect seals_of(tab, [1]) == [2]
+}
+
+test "what's saved is the calendar, and just the result that it earned" with test_tabs {
+  tab = open_tab("/")
+  finish_in_three(tab)
+  months = `[{"days":11},{"days":9},{"days":10},{"days":10},{"days":10},{"days":10,"leap_days":7},{"days":10},{"days":10}]`
+  expected = `{"records":[[1,{"best":3,"months":` + months + `,"best_months":` + months + "}]]}"
+  expect saved_progress(tab) == json.decode<Progress>(expected)
   expect seals_of(tab, [1]) == [2]
 }
 

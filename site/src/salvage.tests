@@ -4,14 +4,27 @@ import test_tabs { open_tab }
 import ./atlas { WorldNumber, custom_at, world_at }
 import ./calendar { Calendar }
 import ./helpers {
-  advised_finish, altered_save, decrees, finish_in_three, news, open_save, open_world, press_keys,
-  put_save, saved_progress, seals_of, travel, unread_text,
+  advised_finish, altered_save, decrees, finish_in_three, is_pinned, news, open_save, open_world,
+  pin, press_keys, put_save, saved_progress, seals_of, travel, unread_text,
 }
 import ./progress { Pin, Progress, Record }
 
 with test_tabs
 
 const warning = "Some of your saved progress couldn’t be read."
+
+// Opens a damaged save, and checks that it's reported until a move sets it aside.
+fn check_reported(text: Str, world: Int, seals: [Int]) {
+  tab = open_save(text)
+  expect news(tab) == warning and tab.is_visible("World {world}") and decrees(tab) == "0 decrees"
+  expect seals_of(tab, [1, 2]) == seals
+  tab.click("Lengthen")
+  expect tab.is_visible("World {world}") and decrees(tab) == "1 decree"
+  expect unread_text(tab) == text
+  tab.reload()
+  expect news(tab).starts_with("Pick a month") and seals_of(tab, [1, 2]) == seals
+  expect unread_text(tab) == text
+}
 
 test "a damaged entry costs only its own world, and the keeper is told until a move is saved" {
   text = `{"last_world":2,"records":[[1,{"best":2}],[2,{"best":6}],[3,{"months":[{"days":"x"}]}]]}`
@@ -30,13 +43,13 @@ test "a last world that can't be read means the first, and costs nothing else" {
   expect tab.is_visible("World 1") and tab.is_visible(warning) and seals_of(tab, [1]) == [3]
 }
 
+test "a save whose only part is damaged gives a fresh calendar" {
+  check_reported(each(`{"last_world":61}`, `{"records":[[1,{"months":[{"days":3}]}]]}`), 1, [0, 0])
+}
+
 test "text that isn't a save starts afresh, and is set aside" {
   text = each("nonsense", "", "null", "[]", `{"records":7}`, `{"records":[[1,{"best":2}]`)
-  tab = open_save(text)
-  expect tab.is_visible("World 1") and tab.is_visible(warning) and seals_of(tab, [1]) == [0]
-  tab.click("Lengthen")
-  tab.reload()
-  expect not tab.is_visible(warning) and unread_text(tab) == text
+  check_reported(text, 1, [0, 0])
 }
 
 // The keeper has finished the world in the fewest decrees, and started over.
@@ -89,7 +102,7 @@ test "no damage to one entry costs another world its calendar, best calendar or 
   expect unread_text(tab) == text
 }
 
-test "nor does damage that's done while the page is open, whether or not the tab has heard of it" {
+test "damage that's done while the page is open costs no other world anything, heard of or not" {
   tab = open_world(2)
   text = `{"last_world":2,"records":[[3,"x"],` + json.encode((1, played(1))) + "]}"
   put_save(tab, text, is_heard: each(true, false))
@@ -117,6 +130,14 @@ test "a stray character in one entry costs only its own world" {
   expect seals_of(tab, [1, 2, 3]) == [3, 2, 0]
 }
 
+test "pins outlast a stray character in another world's entry" {
+  tab = open_tab("/")
+  pin(tab, "Night of Lanterns II")
+  put_save(tab, altered_save(tab, `"records":[`, `"records":[[3,{"best:4}],`))
+  tab.reload()
+  expect news(tab).starts_with("Some of your saved") and is_pinned(tab, "Night of Lanterns II")
+}
+
 test "no character that's lost or changed in one entry costs another world anything" {
   set_time_limit(120s)
   whole = Progress { last_world: 3, records: Map.of([1, 2, 3], number => (number, played(number))) }
@@ -140,17 +161,6 @@ test "a save that's been laid out by hand is salvaged too" {
     `{ "records": [ [3, {"best": 4, "best": 5}], [1, {"best": 2}] ], "last_world": 2 }`
   )
   expect tab.is_visible("World 2") and tab.is_visible(warning) and seals_of(tab, [1, 3]) == [3, 0]
-}
-
-// Opens a damaged save, and checks that it's reported until a move sets it aside.
-fn check_reported(text: Str, world: Int, seals: [Int]) {
-  tab = open_save(text)
-  expect news(tab) == warning and tab.is_visible("World {world}") and decrees(tab) == "0 decrees"
-  expect seals_of(tab, [1, 2]) == seals
-  tab.click("Lengthen")
-  expect unread_text(tab) == text
-  tab.reload()
-  expect news(tab).starts_with("Pick a month") and seals_of(tab, [1, 2]) == seals
 }
 
 test "a name that the page has never written is damage, and costs only what it named" {

@@ -20,7 +20,7 @@ test "the page says so after each move that isn't saved, and then saves them all
   tab.click("Lengthen")
   expect says_unsaved(tab)
   press_keys(tab, "ds")
-  expect says_unsaved(tab)
+  expect says_unsaved(tab) and decrees(tab) == "2 decrees"
   tab.set_storage_full(false)
   choose_month(tab, 7)
   tab.click("Shorten")
