@@ -142,19 +142,3 @@ test "copying, or C behind a dialog, clears nothing" {
   tab.press("c")
   expect decrees(tab) == "0 decrees"
 }
-
-test "on a phone the button is beside Start over, and all six buttons fit" {
-  set_time_limit(120s)
-  tab = open_tab("/")
-  tab.resize(360, 740)
-  press_keys(tab, "wds")
-  (left, right) = (tab.bounding_box("Start over"), tab.bounding_box(clear))
-  expect left.y == right.y and not left.overlaps(right)
-  for label in ["Undo", "Redo", "Start over", clear, "Best calendar", "Hint"] {
-    box = tab.bounding_box(label)
-    expect box.x >= 0.0 and box.x + box.width <= 360.0
-  }
-
-  tab.click(clear)
-  expect decrees(tab) == "1 decree" and not tab.overflows_horizontally(css("html"))
-}

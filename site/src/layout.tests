@@ -1,8 +1,8 @@
 // Where things are on the page, which takes Chromium.
 import random
-import test_tabs { BoundingBox, BrowserTab, css, wait }
+import test_tabs { BoundingBox, BrowserTab, css, open_tab, wait }
 import ./atlas { world_at }
-import ./helpers { decrees, key_for, news, open_world, press_keys }
+import ./helpers { decrees, heading, key_for, news, open_world, pin, press_keys, travel }
 import ./words { occasion_title }
 
 with test_tabs
@@ -178,4 +178,46 @@ test "at any size, nothing hides a festival for good, and the desk stays only fr
   size = (each(320, 1280), each(200, 479, 480))
   check_festivals_show(5, size)
   expect desk_stays_in_view(size) == (size.1 >= 480)
+}
+
+test "months and festivals can be picked on the spiral, on a desktop and on a phone" {
+  set_time_limit(120s)
+  tab = open_tab("/")
+  (width, height) = each((1366, 768), (360, 740))
+  tab.resize(width, height)
+  travel(tab, 6)
+  tab.click(css("[aria-label='Blaze III'] text"))
+  expect heading(tab) == "Blaze III 12 days"
+  wait(1s)
+  tab.click(css("[aria-label='Wool Fair IV'] .token"))
+  expect heading(tab) == "Blaze IV 12 days"
+  expect not tab.overflows_horizontally(css("html"))
+  expect not tab.bounding_box(css(".stage")).overlaps(tab.bounding_box(css(".desk")))
+}
+
+test "on a phone Clear from here is beside Start over, and all six buttons fit" {
+  set_time_limit(120s)
+  tab = open_tab("/")
+  tab.resize(360, 740)
+  press_keys(tab, "wds")
+  (left, right) = (tab.bounding_box("Start over"), tab.bounding_box("Clear from here"))
+  expect left.y == right.y and not left.overlaps(right)
+  for label in tools {
+    box = tab.bounding_box(label)
+    expect box.x >= 0.0 and box.x + box.width <= 360.0
+  }
+
+  tab.click("Clear from here")
+  expect decrees(tab) == "1 decree" and not tab.overflows_horizontally(css("html"))
+}
+
+test "the reach and Pin are easy to read and to press on a phone" {
+  set_time_limit(120s)
+  tab = open_world(6)
+  tab.resize(360, 740)
+  pin(tab, "First Furrow I")
+  (line, button) = (tab.bounding_box(css(".reach")), tab.bounding_box("Unpin"))
+  expect tab.texts(css(".reach")) == ["Within reach: no other gold day"]
+  expect button.width >= 44.0 and button.height >= 44.0 and not line.overlaps(button)
+  expect line.height >= 18.0 and not tab.overflows_horizontally(css("html"))
 }

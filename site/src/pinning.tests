@@ -1,8 +1,6 @@
 // Pins, as the keeper meets them on the page.
 import test_tabs { BrowserTab, css, open_tab }
-import ./helpers {
-  choose_month, decrees, heading, is_pinned, news, open_save, pin, press_keys, seals_of, travel,
-}
+import ./helpers { choose_month, decrees, heading, is_pinned, news, open_save, pin, press_keys, seals_of, travel }
 
 with test_tabs
 

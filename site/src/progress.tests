@@ -2,9 +2,7 @@
 import json
 import test_tabs { css, open_tab }
 import ./atlas { fewest_at, world_at, world_count }
-import ./helpers {
-  advised_finish, decrees, finish_in_three, open_save, press_keys, saved_progress, seals_of, travel,
-}
+import ./helpers { advised_finish, decrees, finish_in_three, open_save, press_keys, saved_progress, seals_of, travel }
 
 test "a world's seals are for the best calendar that was ever finished there" with test_tabs {
   tab = open_tab("/")

@@ -93,14 +93,3 @@ test "the day within reach may be on the other side from the nearest" with test_
   pin(tab, "First Furrow III")
   expect reach_of(tab, "Crowning III") == "Within reach: no other gold day"
 }
-
-test "the reach and Pin are easy to read and to press on a phone" with test_tabs {
-  set_time_limit(120s)
-  tab = open_world(6)
-  tab.resize(360, 740)
-  pin(tab, "First Furrow I")
-  (line, button) = (tab.bounding_box(css(".reach")), tab.bounding_box("Unpin"))
-  expect tab.texts(css(".reach")) == ["Within reach: no other gold day"]
-  expect button.width >= 44.0 and button.height >= 44.0 and not line.overlaps(button)
-  expect line.height >= 18.0 and not tab.overflows_horizontally(css("html"))
-}

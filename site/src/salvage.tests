@@ -3,10 +3,7 @@ import json
 import test_tabs { open_tab }
 import ./atlas { WorldNumber, custom_at, world_at }
 import ./calendar { Calendar }
-import ./helpers {
-  advised_finish, altered_save, decrees, finish_in_three, is_pinned, news, open_save, open_world,
-  pin, press_keys, put_save, saved_progress, seals_of, travel, unread_text,
-}
+import ./helpers { advised_finish, altered_save, decrees, finish_in_three, is_pinned, news, open_save, open_world, pin, press_keys, put_save, saved_progress, seals_of, travel, unread_text }
 import ./progress { Pin, Progress, Record }
 
 with test_tabs

@@ -2,10 +2,7 @@
 import random
 import test_tabs { BrowserTab, css, open_tab }
 import ./atlas { custom_at, world_at }
-import ./helpers {
-  altered_save, choose_month, decrees, heading, news, press_keys, put_save, saved_progress,
-  saved_text, seals_of, travel, unread_text,
-}
+import ./helpers { altered_save, choose_month, decrees, heading, news, press_keys, put_save, saved_progress, saved_text, seals_of, travel, unread_text }
 import ./progress { Progress }
 
 with test_tabs
