@@ -1,5 +1,5 @@
 import test_tabs { css, open_tab, wait }
-import ./helpers { heading, news }
+import ./helpers { heading, news, open_world }
 
 with test_tabs
 
@@ -65,6 +65,17 @@ test "starting over can be undone, and a new decree forgets the redo" {
   tab.click("Undo")
   tab.click("Shorten")
   expect heading(tab) == "Thaw I 8 days" and tab.is_disabled("Redo")
+}
+
+test "Undo and Redo say what they keep and lose, and count the festivals if there are many" {
+  tab = open_world(2)
+  tab.click("Shorten")
+  expect news(tab)
+    == "Every later date slides 1 day back. Kept: 4 festivals. Lost: Procession of Boats III."
+  tab.click("Undo")
+  expect news(tab) == "Undone. Kept: Procession of Boats III. Lost: 4 festivals."
+  tab.click("Redo")
+  expect news(tab) == "Done again. Kept: 4 festivals. Lost: Procession of Boats III."
 }
 
 test "a hint chooses its month, and leaves the decree to the keeper" {

@@ -1,6 +1,6 @@
 // The festivals' cards and the tally.
 import test_tabs { css, open_tab }
-import ./helpers { heading, news, travel }
+import ./helpers { heading, news, open_world, travel, watch }
 import ./moon { lit_part }
 
 with test_tabs
@@ -32,6 +32,14 @@ test "picking a festival chooses the last month that can move it" {
   expect heading(tab) == "Thaw II 10 days"
   tab.click("Shorten")
   expect tab.texts(css(".standing")) == ["I 1 day early", "II 1 day early"]
+}
+
+test "picking a festival that has no month before it leaves the same month chosen" {
+  tab = open_world(6)
+  watch(tab, "Wool Fair II")
+  expect heading(tab) == "Blaze II 12 days"
+  watch(tab, "First Furrow I")
+  expect tab.texts(css(".watched b")) == ["First Furrow I"] and heading(tab) == "Blaze II 12 days"
 }
 
 // The vigil is on days 45, 100 and 155. Winter is the last 15 days of each 60, and the new moons in

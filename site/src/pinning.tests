@@ -1,6 +1,9 @@
 // Pins, as the keeper meets them on the page.
 import test_tabs { BrowserTab, css, open_tab }
-import ./helpers { choose_month, decrees, heading, is_pinned, news, open_save, pin, press_keys, seals_of, travel }
+import ./helpers {
+  choose_month, decrees, heading, is_pinned, news, open_save, outlook, pin, press_keys, seals_of,
+  travel,
+}
 
 with test_tabs
 
@@ -88,6 +91,18 @@ test "Best calendar pulls every pin, and one Undo brings back both calendar and 
   expect decrees(tab) == "2 decrees" and not is_pinned(tab, first) and not is_pinned(tab, second)
   tab.click("Undo")
   expect decrees(tab) == "3 decrees" and is_pinned(tab, first) and is_pinned(tab, second)
+}
+
+test "Best calendar says that it pulls the pins, and Undo brings back their dead end" {
+  tab = open_tab("/")
+  press_keys(tab, "wds")
+  tab.click("Start over")
+  pin(tab, second)
+  tab.click("Best calendar")
+  expect news(tab) == "Your best calendar is restored. Every pin is pulled. Every festival is kept!"
+  tab.click("Undo")
+  expect news(tab) == "Undone. Lost: Night of Lanterns I." and decrees(tab) == "0 decrees"
+  expect outlook(tab) == "Dead end from Night of Lanterns II on."
 }
 
 fn open_with_pins(pins: Str) -> BrowserTab {

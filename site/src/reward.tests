@@ -1,5 +1,5 @@
 import test_tabs { css, open_tab }
-import ./helpers { open_world, press_keys }
+import ./helpers { decree_in, open_world, press_keys }
 
 with test_tabs
 
@@ -36,6 +36,24 @@ test "a best calendar has three seals, and leads on to the next world" {
   expect tab.count(css(".stamp")) == 3 and tab.has_text(css(".praise"), "No keeper could")
   tab.click("Next world")
   expect tab.is_visible("World 2") and tab.count(css("#tablet")) == 0
+}
+
+test "a finish with three decrees to spare has one seal" {
+  tab = open_tab("/")
+  decree_in(tab, [(0, "w"), (1, "s"), (5, "s"), (7, "ss")])
+  tab.click("Receive your tablet")
+  expect tab.count(css(".stamp")) == 1
+  expect tab.texts(css(".summary")) == ["77 days, measured out by 5 decrees"]
+  expect tab.texts(css(".praise")) == ["Every festival is kept, though you could save 3 decrees."]
+}
+
+test "the last world's tablet offers no next world" {
+  tab = open_world(60)
+  decree_in(tab, [(0, "w"), (4, "w"), (1, "ww"), (2, "ww"), (5, "ww"), (6, "e"), (7, "s")])
+  tab.click("Receive your tablet")
+  expect tab.count(css(".stamp")) == 3
+  expect tab.texts(css(".summary")) == ["145 days, measured out by 10 decrees"]
+  expect tab.texts(css(".choices button")) == ["Back to the spiral", "Save the tablet"]
 }
 
 test "the tablet is saved as a picture that stands alone" {

@@ -3,7 +3,10 @@ import json
 import test_tabs { open_tab }
 import ./atlas { WorldNumber, custom_at, world_at }
 import ./calendar { Calendar }
-import ./helpers { advised_finish, altered_save, decrees, finish_in_three, is_pinned, news, open_save, open_world, pin, press_keys, put_save, saved_progress, seals_of, travel, unread_text }
+import ./helpers {
+  advised_finish, altered_save, decrees, finish_in_three, is_pinned, news, open_save, open_world,
+  pin, press_keys, put_save, saved_progress, saved_text, seals_of, travel, unread_text,
+}
 import ./progress { Pin, Progress, Record }
 
 with test_tabs
@@ -181,6 +184,18 @@ test "a present calendar that doesn't fit its world is damage, even if that worl
   next = open_tab("/")
   travel(next, 2)
   expect decrees(next) == "0 decrees"
+}
+
+test "an entry whose number is no world's is damage, which a move sets aside and a hint doesn't" {
+  text = `{"records":[[61,{"best":2}],[1,{"best":2}]]}`
+  tab = open_save(text)
+  expect news(tab) == warning and seals_of(tab, [1]) == [3]
+  tab.click("Hint")
+  expect saved_text(tab) == text and unread_text(tab) is none
+  tab.click("Lengthen")
+  expect unread_text(tab) == text
+  tab.reload()
+  expect news(tab).starts_with("Pick a month")
 }
 
 test "a part that's only missing isn't damage" {

@@ -2,7 +2,10 @@
 import random
 import test_tabs { BrowserTab, css, open_tab }
 import ./atlas { custom_at, world_at }
-import ./helpers { altered_save, choose_month, decrees, heading, news, press_keys, put_save, saved_progress, saved_text, seals_of, travel, unread_text }
+import ./helpers {
+  altered_save, choose_month, decrees, heading, news, pin, press_keys, put_save, saved_progress,
+  saved_text, seals_of, travel, unread_text,
+}
 import ./progress { Progress }
 
 with test_tabs
@@ -61,6 +64,21 @@ test "another tab's calendar stands, but the finish that this tab couldn't save 
   expect tab.is_visible("Receive your tablet")
   travel(tab, 2)
   expect decrees(tab) == "1 decree"
+}
+
+test "another tab's calendar replaces an unsaved one and its pins, and the notice awaits a save" {
+  (first, second) = (open_tab("/"), open_tab("/"))
+  first.set_storage_full(true)
+  first.click("Lengthen")
+  pin(first, "Night of Lanterns I")
+  expect first.count(css(".year.pinned")) == 1
+  first.set_storage_full(false)
+  press_keys(second, "ss")
+  expect heading(first) == "Thaw I 8 days" and first.count(css(".year.pinned")) == 0
+  expect first.is_disabled("Undo") and says_unsaved(first)
+  first.click("Lengthen")
+  expect not says_unsaved(first)
+  expect heading(first) == "Thaw I 9 days" and heading(second) == "Thaw I 9 days"
 }
 
 test "a visit that wasn't saved is saved later, unless another tab has made one since" {

@@ -1,7 +1,7 @@
 // Going from world to world.
 import test_tabs { css, open_tab }
 import ./atlas { fewest_at, world_at, world_count }
-import ./helpers { decrees, heading, open_world, travel }
+import ./helpers { choose_month, decrees, heading, news, open_world, travel }
 
 with test_tabs
 
@@ -16,6 +16,15 @@ test "each world keeps its own calendar, through a reload too" {
   expect tab.is_visible("World 20") and decrees(tab) == "2 decrees"
   travel(tab, 1)
   expect decrees(tab) == "1 decree"
+}
+
+test "picking the world that's already open changes nothing" {
+  tab = open_tab("/")
+  tab.click("Lengthen")
+  choose_month(tab, 1)
+  before = news(tab)
+  travel(tab, 1)
+  expect heading(tab) == "Reed I 10 days" and news(tab) == before and tab.is_enabled("Undo")
 }
 
 test "leaving a large world in the middle of a slide leaves nothing of it behind" {
