@@ -152,10 +152,10 @@ MISTAKES = [
      "@obstacle(Decree { ..decree, month })", "@calendar.refusal(Decree { ..decree, month })",
      test("pinning", "never suggested")),
     ("the month just before a pin is free", "pins",
-     "pin => decree.month < pin.date.month", "pin => decree.month + 1 < pin.date.month",
+     "@first_pin_after(decree.month)", "@first_pin_after(decree.month + 1)",
      proof("pins")),
     ("a refusal names the latest pin", "pins",
-     "moved.min_by(", "moved.max_by(",
+     ".min_by(pin", ".max_by(pin",
      proof("pins")),
     ("another tab's pin leaves Undo as it was", "game",
      "if @position != @last_seen {", "if @calendar != @last_seen.calendar {",
@@ -180,14 +180,14 @@ MISTAKES = [
      test("play", "a game with pins")),
 
     ("clearing counts months and not decrees", "calendar",
-     "@months[first..].sum(month => decrees_between(Month { days: @custom.month_days }, month))",
-     "@months[first..].count(month => month != Month { days: @custom.month_days })",
+     "@months[first..].sum(month => decrees_between(@custom.plain_month(), month))",
+     "@months[first..].count(month => month != @custom.plain_month())",
      proof("calendar", "cleared_from")),
     ("clearing passes the pin just after a decree", "pins",
-     "first + skipped < pin", "first + skipped + 1 < pin",
+     "(first + skipped)", "(first + skipped + 1)",
      proof("pins", "obstacle_to_clearing")),
     ("clearing is refused from any fixed month", "pins",
-     "first + skipped < pin", "first + skipped * 0 < pin",
+     "(first + skipped)", "(first + skipped * 0)",
      proof("pins", "obstacle_to_clearing")),
     ("clearing can't be undone", "game",
      "  @history.record(@position)\n  adopt(@position.cleared_from", "  adopt(@position.cleared_from",

@@ -93,6 +93,7 @@ fn extend(
   }
 
   choices = month_choices(custom, current, is_fixed)
+  plain = custom.plain_month()
   var extended = Map<Int, Route>()
   for start, route in routes {
     invariant every from, done in routes {
@@ -114,7 +115,7 @@ fn extend(
 
       end = start + span(month)
       if end > custom.horizon() { continue }
-      decrees = route.decrees + decrees_between(Month { days: custom.month_days }, month)
+      decrees = route.decrees + decrees_between(plain, month)
       detour = route.detour + decrees_between(current, month)
       if extended.get(end) is some(best) and (best.decrees, best.detour) <= (decrees, detour) {
         continue

@@ -36,7 +36,7 @@ pub fn Calendar.new(custom: Custom) -> Calendar {
   claim result.custom == custom and result.decree_count() == 0
   claim every month in result.months { month.days == custom.month_days and month.leap_days == 0 }
 
-  Calendar { custom, months: List.filled(custom.month_count, Month { days: custom.month_days }) }
+  Calendar { custom, months: List.filled(custom.month_count, custom.plain_month()) }
 }
 
 // The calendar with these months, or none if no decrees could have made it.
@@ -50,6 +50,9 @@ pub fn Calendar.with_months(custom: Custom, months: [Month]) -> Calendar? {
   if not months.all(month => custom.allows(month)) { return none }
   Calendar { custom, months }
 }
+
+// A month in which no decree stands.
+pub fn Custom.plain_month(self) -> Month { Month { days: @month_days } }
 
 pub fn Custom.allows(self, month: Month) -> Bool {
   (month.days - @month_days).abs() <= most_change
@@ -76,7 +79,7 @@ pub fn Calendar.decree_count(self) -> Int {
   claim result
     == @months.sum(month => (month.days - @custom.month_days).abs() + min(month.leap_days, 1))
 
-  @months.sum(month => decrees_between(Month { days: @custom.month_days }, month))
+  @decrees_from(0)
 }
 
 // How many decrees stand in this month and the later ones.
@@ -87,7 +90,7 @@ pub fn Calendar.decrees_from(self, first: Int) -> Int {
     @months[index].days == @custom.month_days and @months[index].leap_days == 0
   }
 
-  @months[first..].sum(month => decrees_between(Month { days: @custom.month_days }, month))
+  @months[first..].sum(month => decrees_between(@custom.plain_month(), month))
 }
 
 pub fn Calendar.start_of(self, month: Int) -> Int {
@@ -289,8 +292,15 @@ pub fn Calendar.cleared_from(self, first: Int) -> Calendar? {
     cleared.decree_count() == @decree_count() - @decrees_from(first)
   }
 
-  plain = List.filled(@months.size - first, Month { days: @custom.month_days })
+  plain = List.filled(@months.size - first, @custom.plain_month())
   Calendar.with_months(@custom, @months[..first] + plain)
+}
+
+// Whether the decrees from month `first` up to `end` add as many days as they take away.
+pub fn Calendar.decrees_cancel_out(self, first: Int, end: Int) -> Bool {
+  require 0 <= first <= end <= @months.size
+
+  @months[first..end].sum(span) == (end - first) * @custom.month_days
 }
 
 // Clearing changes no date before its month, not even in a leap month just ahead of it.

@@ -91,3 +91,9 @@ test "clearing may take a calendar to the horizon, but not past it" {
   overfull = enacted(full + [(:shorten, 3), (:lengthen, 0)])
   expect overfull.cleared_from(2) is none and overfull.cleared_from(1) is not none
 }
+
+test "decrees cancel out only if the months between have their usual days in all" {
+  calendar = enacted([(:lengthen, 0), (:shorten, 1), (:insert_leap, 2)])
+  expect [0, 1, 2, 3].map(end => calendar.decrees_cancel_out(0, end)) == [true, false, true, false]
+  expect not calendar.decrees_cancel_out(1, 2) and calendar.decrees_cancel_out(3, 4)
+}

@@ -1,6 +1,9 @@
 // Clear from here, as the keeper meets it on the page.
 import test_tabs { BrowserTab, css, open_tab }
-import ./helpers { choose_month, decree_in, decrees, heading, news, open_world, pin, press_keys, saved_text, seals_of, watch }
+import ./helpers {
+  choose_month, decree_in, decrees, heading, news, open_world, pin, press_keys, saved_text,
+  seals_of, watch,
+}
 
 with test_tabs
 

@@ -55,6 +55,11 @@ pub fn Position.unpin(edit self, occasion: Occasion) {
 
 pub fn Position.latest_pin(self) -> Occasion? { @pins.max_by(pin => pin.date.month) }
 
+// The earliest of the pins that fix this month.
+fn Position.first_pin_after(self, month: Int) -> Occasion? {
+  @pins.filter(pin => month < pin.date.month).min_by(pin => pin.date.month)
+}
+
 // How many months are fixed, counting from the first.
 pub fn Position.fixed_count(self) -> Int {
   claim 0 <= result <= @calendar.months.size
@@ -85,8 +90,7 @@ pub fn Position.obstacle(self, decree: Decree) -> Obstacle? {
     }
   }
 
-  moved = @pins.filter(pin => decree.month < pin.date.month)
-  if moved.min_by(pin => pin.date.month) is some(pin) { return :pin(pin) }
+  if @first_pin_after(decree.month) is some(pin) { return :pin(pin) }
   :limit(try @calendar.refusal(decree))
 }
 
@@ -138,10 +142,9 @@ pub fn Position.obstacle_to_clearing(self, first: Int) -> Obstacle? {
     @pins.has(named) and any month in first..named.date.month { @calendar.months[month] != plain }
   }
 
-  usual = Month { days: @calendar.custom.month_days }
+  usual = @calendar.custom.plain_month()
   if @calendar.months[first..].find_where(month => month != usual) is some(skipped) {
-    blocking = @pins.filter(pin => first + skipped < pin.date.month)
-    if blocking.min_by(pin => pin.date.month) is some(pin) { return :pin(pin) }
+    if @first_pin_after(first + skipped) is some(pin) { return :pin(pin) }
   }
 
   if @calendar.cleared_from(first) is none { return :limit(:past_the_sky) }

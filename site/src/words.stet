@@ -1,6 +1,6 @@
 // How the page names months, dates and distances.
 import ./astronomer { Outlook }
-import ./calendar { Calendar, Decree, Refusal, span }
+import ./calendar { Calendar, Decree, Refusal }
 import ./pins { Obstacle, Position }
 import ./reach { nearest_each_side }
 import ./sky { Need }
@@ -49,8 +49,7 @@ pub fn clearing_refusal(calendar: Calendar, first: Int, obstacle: Obstacle) -> T
   match obstacle {
     :pin(occasion) => {
       // Decrees that cancel out don't move the festival, but its pin has fixed their months.
-      between = calendar.months[first..occasion.date.month]
-      cancel_out = between.sum(span) == between.size * calendar.custom.month_days
+      cancel_out = calendar.decrees_cancel_out(first, occasion.date.month)
       pin_refusal(if cancel_out { "change the months before" } else { "move" }, occasion)
     }
     :limit(refusal) => refusal_reason(refusal)
