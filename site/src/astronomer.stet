@@ -25,7 +25,7 @@ spec fn solves(world: World, calendar: Calendar) -> Bool {
 }
 
 // No keeper could finish the world in fewer decrees than this calendar does.
-spec fn is_best(world: World, calendar: Calendar) -> Bool {
+spec fn is_cheapest(world: World, calendar: Calendar) -> Bool {
   solves(world, calendar) and every rival: Calendar {
     if solves(world, rival) { calendar.decree_count() <= rival.decree_count() }
   }
@@ -37,7 +37,7 @@ spec fn solves_from(world: World, current: Calendar, fixed: Int, rival: Calendar
 }
 
 // No finish that leaves those months alone takes fewer decrees than the goal.
-spec fn is_best_from(world: World, current: Calendar, fixed: Int, goal: Calendar) -> Bool {
+spec fn is_cheapest_from(world: World, current: Calendar, fixed: Int, goal: Calendar) -> Bool {
   solves_from(world, current, fixed, goal) and every rival: Calendar {
     if solves_from(world, current, fixed, rival) { goal.decree_count() <= rival.decree_count() }
   }
@@ -47,8 +47,8 @@ spec fn is_best_from(world: World, current: Calendar, fixed: Int, goal: Calendar
 // get there.
 spec fn leads_nearer(world: World, current: Calendar, fixed: Int, decree: Decree) -> Bool {
   any goal: Calendar {
-    is_best_from(world, current, fixed, goal) and every other: Calendar {
-      if is_best_from(world, current, fixed, other) {
+    is_cheapest_from(world, current, fixed, goal) and every other: Calendar {
+      if is_cheapest_from(world, current, fixed, other) {
         decrees_apart(current.after(decree).months, goal.months)
           < decrees_apart(current.months, other.months)
       }
@@ -185,15 +185,16 @@ fn finished_routes(
 
 // Of the finishes that leave the first `fixed` months alone, this has the fewest decrees, and is
 // the most like `current` of those that do.
-pub fn best_calendar(world: World, current: Calendar, fixed: Int = 0) -> Calendar? {
+pub fn cheapest_finish(world: World, current: Calendar, fixed: Int = 0) -> Calendar? {
   require world.has_firm_dates() and current.custom == world.custom()
-  claim if result is some(best) { solves_from(world, current, fixed, best) }
+  claim if result is some(cheapest) { solves_from(world, current, fixed, cheapest) }
   claim every rival: Calendar {
     if solves_from(world, current, fixed, rival) {
-      result is some(best)
-        and best.decree_count() <= rival.decree_count()
-        and if best.decree_count() == rival.decree_count() {
-          decrees_apart(current.months, best.months) <= decrees_apart(current.months, rival.months)
+      result is some(cheapest)
+        and cheapest.decree_count() <= rival.decree_count()
+        and if cheapest.decree_count() == rival.decree_count() {
+          decrees_apart(current.months, cheapest.months)
+            <= decrees_apart(current.months, rival.months)
         }
     }
   }
@@ -214,8 +215,8 @@ pub fn best_calendar(world: World, current: Calendar, fixed: Int = 0) -> Calenda
   }
 
   finished = finished_routes(sky, occasions, current, fixed).values()
-  best = try finished.min_by(route => (route.decrees, route.detour))
-  Calendar.with_months(current.custom, best.months)
+  cheapest = try finished.min_by(route => (route.decrees, route.detour))
+  Calendar.with_months(current.custom, cheapest.months)
 }
 
 pub fn fewest_decrees(world: World) -> Int? {
@@ -230,7 +231,7 @@ pub fn fewest_decrees(world: World) -> Int? {
     if solves(world, calendar) { result is some(fewest) and fewest <= calendar.decree_count() }
   }
 
-  best_calendar(world, Calendar(world.custom())).map(best => best.decree_count())
+  cheapest_finish(world, Calendar(world.custom())).map(cheapest => cheapest.decree_count())
 }
 
 // What the pins leave open.
@@ -243,8 +244,8 @@ pub fn outlook(world: World, position: Position) -> Outlook? {
 
   // With these pins it can be done in this many, and in no fewer.
   claim if result is some(:finish_in(decrees)) {
-    (any best: Calendar {
-      solves_from(world, current, fixed, best) and best.decree_count() == decrees
+    (any cheapest: Calendar {
+      solves_from(world, current, fixed, cheapest) and cheapest.decree_count() == decrees
     })
       and every rival: Calendar {
         if solves_from(world, current, fixed, rival) { decrees <= rival.decree_count() }
@@ -262,13 +263,13 @@ pub fn outlook(world: World, position: Position) -> Outlook? {
   }
 
   var culprit = try position.latest_pin()
-  if best_calendar(world, position.calendar, fixed: culprit.date.month) is some(best) {
-    return :finish_in(best.decree_count())
+  if cheapest_finish(world, position.calendar, fixed: culprit.date.month) is some(cheapest) {
+    return :finish_in(cheapest.decree_count())
   }
 
   for pin in position.pins {
     if pin.date.month < culprit.date.month
-        and best_calendar(world, position.calendar, fixed: pin.date.month) is none {
+        and cheapest_finish(world, position.calendar, fixed: pin.date.month) is none {
       culprit = pin
     }
   }
@@ -287,7 +288,7 @@ fn acts_toward(from: Month, to: Month) -> List<Act> {
   acts
 }
 
-// The earliest decree that leads toward a best calendar, of those that leave the first `fixed`
+// The earliest decree that leads toward a cheapest finish, of those that leave the first `fixed`
 // months alone. It's none once the keeper has one.
 pub fn advice(world: World, calendar: Calendar, fixed: Int = 0) -> Decree? {
   claim if result is some(decree) {
@@ -296,19 +297,19 @@ pub fn advice(world: World, calendar: Calendar, fixed: Int = 0) -> Decree? {
       and leads_nearer(world, calendar, fixed, decree)
   }
 
-  // If there's such a finish, there's advice for every calendar but a best one.
+  // If there's such a finish, there's advice for every calendar but a cheapest one.
   claim every rival: Calendar {
     if solves_from(world, calendar, fixed, rival) {
-      (result is none) == is_best_from(world, calendar, fixed, calendar)
+      (result is none) == is_cheapest_from(world, calendar, fixed, calendar)
     }
   }
 
-  best = try best_calendar(world, calendar, fixed: fixed)
+  cheapest = try cheapest_finish(world, calendar, fixed: fixed)
   for index, month in calendar.months {
-    // So far, every decree toward the best calendar has been refused.
-    invariant is_blocked(calendar, best, index)
+    // So far, every decree toward the cheapest finish has been refused.
+    invariant is_blocked(calendar, cheapest, index)
 
-    acts = acts_toward(month, best.months[index])
+    acts = acts_toward(month, cheapest.months[index])
     for at, act in acts {
       // So has each that's been tried in this month.
       invariant every tried in acts[..at] {
@@ -317,14 +318,14 @@ pub fn advice(world: World, calendar: Calendar, fixed: Int = 0) -> Decree? {
 
       decree = Decree { act, month: index }
       if calendar.refusal(decree) is none {
-        proof a_step_is_nearer(calendar, decree, best, best.months.size)
+        proof a_step_is_nearer(calendar, decree, cheapest, cheapest.months.size)
         proof none_apart_from_itself(calendar.months, calendar.months.size)
         return decree
       }
     }
   }
 
-  proof only_the_goal_is_blocked(calendar, best)
+  proof only_the_goal_is_blocked(calendar, cheapest)
   none
 }
 
@@ -336,32 +337,32 @@ pub fn hint(world: World, position: Position) -> Hint? {
   spec current = position.calendar
   spec fixed = position.fixed_count()
 
-  // In a world that can be finished, there's a hint for every calendar but a best one.
+  // In a world that can be finished, there's a hint for every calendar but a cheapest one.
   claim every rival: Calendar {
-    if solves(world, rival) { (result is none) == is_best(world, current) }
+    if solves(world, rival) { (result is none) == is_cheapest(world, current) }
   }
 
-  // A decree is one that the pins permit, and the goals that it leads toward are the world's best.
+  // The pins permit the decree, and the goals that it leads toward are the world's cheapest.
   claim if result is some(:proclaim(decree)) {
     position.obstacle(decree) is none
       and leads_nearer(world, current, fixed, decree)
       and every goal: Calendar {
-        if is_best_from(world, current, fixed, goal) { is_best(world, goal) }
+        if is_cheapest_from(world, current, fixed, goal) { is_cheapest(world, goal) }
       }
   }
 
-  // A pin is only pulled if the pins rule out every best calendar, and then it's the latest.
+  // A pin is only pulled if the pins rule out every cheapest finish, and then it's the latest.
   claim if result is some(:unpin(named)) {
     position.pins.has(named)
       and (every pin in position.pins { pin.date.month <= named.date.month })
       and every goal: Calendar {
-        if is_best(world, goal) { not leaves_alone(current, fixed, goal.months) }
+        if is_cheapest(world, goal) { not leaves_alone(current, fixed, goal.months) }
       }
   }
 
   if position.latest_pin() is some(latest) {
-    best = best_calendar(world, position.calendar, fixed: latest.date.month)
-    if best.map(it => it.decree_count()) != fewest_decrees(world) { return :unpin(latest) }
+    cheapest = cheapest_finish(world, position.calendar, fixed: latest.date.month)
+    if cheapest.map(it => it.decree_count()) != fewest_decrees(world) { return :unpin(latest) }
   }
 
   :proclaim(try advice(world, position.calendar, fixed: position.fixed_count()))

@@ -37,7 +37,7 @@ test "the fewest decrees agree with trying every calendar" {
   expect fewest_decrees(world) == fewest_by_trying_all(world)
 }
 
-test "the best finish that leaves some months alone agrees with trying every calendar" {
+test "the cheapest finish that leaves some months alone agrees with trying every calendar" {
   set_time_limit(120s)
   (finished, fixed) = (all_finishes(tiny_world), each(0..4))
   choices = month_choices(tiny_world.custom(), Month { days: 10 }, false)
@@ -45,7 +45,7 @@ test "the best finish that leaves some months alone agrees with trying every cal
     months = [code % 10, code / 10 % 10, code / 100, 0].map(digit => choices[digit])
     current = Calendar.with_months(tiny_world.custom(), months) else continue
     open = finished.filter(it => it.months[..fixed] == months[..fixed])
-    expect best_calendar(tiny_world, current, fixed: fixed).map(it => it.decree_count())
+    expect cheapest_finish(tiny_world, current, fixed: fixed).map(it => it.decree_count())
       == open.map(it => it.decree_count()).min()
   }
 }
@@ -70,7 +70,7 @@ test "advice builds on what the keeper has already done" {
   expect advice(tiny_world, begun) == Decree { act: :lengthen, month: 2 }
 }
 
-test "advice leads from any muddle to a best calendar" (muddle: List<(Act, u8)>) {
+test "advice leads from any muddle to a cheapest finish" (muddle: List<(Act, u8)>) {
   var calendar = Calendar(tiny_world.custom())
   for (act, month) in muddle { _ = calendar.enact(Decree { act, month: month % 4 }) }
   for _ in 0..20 {

@@ -78,10 +78,11 @@ fn room_for_name(index: Int, stretch: Stretch) -> (F64, F64) {
   coil = Spiral(game.sky)
   marker = stretch.start + F64(held.occasion.date.day) - 0.5
   has_badge = not held.is_kept() or game.position.pins.has(held.occasion)
-  reach = coil.pitch * (if has_badge { 0.64 } else { 0.27 }) / coil.day_width(marker, band_middle)
+  clearance =
+    coil.pitch * (if has_badge { 0.64 } else { 0.27 }) / coil.day_width(marker, band_middle)
   if has_room_before(held.occasion.date) {
-    (stretch.start, marker - reach)
+    (stretch.start, marker - clearance)
   } else {
-    (marker + reach, stretch.end)
+    (marker + clearance, stretch.end)
   }
 }

@@ -110,7 +110,8 @@ spec fn Progress.result_in(self, number: WorldNumber, world: World) -> Int? {
   record.best_result(number, world)
 }
 
-pub fn Progress.best(self, number: WorldNumber) -> Int? {
+// The fewest decrees with which the keeper has finished the world.
+pub fn Progress.best_result(self, number: WorldNumber) -> Int? {
   claim if world_at(number) returns world {
     if @result_in(number, world) returns expected { result == expected }
   }

@@ -2,7 +2,9 @@
 import json
 import test_tabs { css, open_tab }
 import ./atlas { fewest_at, world_at, world_count }
-import ./helpers { advised_finish, decrees, finish_in_three, open_save, press_keys, saved_progress, seals_of, travel }
+import ./helpers {
+  advised_finish, decrees, finish_in_three, open_save, press_keys, saved_progress, seals_of, travel,
+}
 
 test "a world's seals are for the best calendar that was ever finished there" with test_tabs {
   tab = open_tab("/")
@@ -72,7 +74,7 @@ test "a world's result is the best that a keeper could have earned, of all that 
         progress.records[number] = Record { months, best: stated, best_months }
         finishes = [spare, best_spare].filter_map(it => it.map(extra => fewest + extra))
         results = finishes + [stated].filter_map(it => it).filter(it => it >= fewest)
-        expect progress.best(number) == results.min()
+        expect progress.best_result(number) == results.min()
         expect progress.best_calendar(number, world).map(it => it.decree_count()) == finishes.min()
       }
     }

@@ -29,7 +29,7 @@ test "the tablet records the keeper's own calendar" {
   expect tab.count(css(".stamp")) == 2 and tab.has_text(css(".praise"), "you could save 1 decree.")
 }
 
-test "a best calendar has three seals, and leads on to the next world" {
+test "a cheapest finish has three seals, and leads on to the next world" {
   tab = open_tab("/")
   press_keys(tab, "wds")
   tab.click("Receive your tablet")

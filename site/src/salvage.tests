@@ -213,10 +213,12 @@ fn shown(progress: Progress) -> Text {
     world = world_at(number)
     position = progress.position(number, world)
     best_months = progress.best_calendar(number, world)?.months
-    json.encode((position.calendar.months, position.pins.size, best_months, progress.best(number)))
+    json.encode(
+      (position.calendar.months, position.pins.size, best_months, progress.best_result(number))
+    )
   })
 
-  "{progress.last_world} {worlds.join(" ")} {progress.best(13) else 0}"
+  "{progress.last_world} {worlds.join(" ")} {progress.best_result(13) else 0}"
 }
 
 test "whichever character is changed, the save is called damaged unless all of it is still used" {

@@ -204,7 +204,7 @@ fn Model.toggle(edit self, who: Int, tab: BrowserTab, which: Int) {
 fn check_storage(tab: BrowserTab, expected: Work) {
   found = if saved_text(tab) is none { Progress {} } else { saved_progress(tab) }
   expect found.last_world == (expected.visited else 1)
-  expect found.best(1) == expected.finishes.min()
+  expect found.best_result(1) == expected.finishes.min()
   expect found.best_calendar(1, world_at(1))?.decree_count() == expected.finishes.min()
   for world in [1, 2] {
     custom = custom_at(world)

@@ -58,6 +58,6 @@ pub fn Spiral.band(self, from: F64, to: F64, inner: F64, outer: F64) -> Text {
 // A path for a label that's centered on a day. In the lower half it runs backward, so that the
 // label isn't upside down.
 pub fn Spiral.label_line(self, day: F64, lane: F64) -> Text {
-  reach = if @point(day, lane).y > 0.0 { -5.0 } else { 5.0 }
-  @line(day - reach, day + reach, lane)
+  half_length = if @point(day, lane).y > 0.0 { -5.0 } else { 5.0 }
+  @line(day - half_length, day + half_length, lane)
 }

@@ -4,7 +4,10 @@ import json
 import random
 import test_tabs { BrowserTab, css, open_tab }
 import ./calendar { Month }
-import ./helpers { altered_save, decrees, heading, is_pinned, news, pin, press_keys, put_save, saved_progress, saved_text, seals_of, travel, watch }
+import ./helpers {
+  altered_save, decrees, heading, is_pinned, news, pin, press_keys, put_save, saved_progress,
+  saved_text, seals_of, travel, watch,
+}
 import ./progress { Progress, Record }
 
 with test_tabs

@@ -37,7 +37,7 @@ view WorldButton(number: WorldNumber, on.visit) {
       <b>{number}</b>
       if near_worlds.get(number - 1) is some(world) { " {world.name}" }
     </span>
-    if game.progress.best(number) is some(best) {
+    if game.progress.best_result(number) is some(best) {
       <small><Seals count={astronomer.seals(best, fewest_at(number))}/></small>
     }
   </button>

@@ -1,5 +1,5 @@
-// Why the astronomer's search finds the best calendar. After each month, two things are true of the
-// routes: each is a real beginning, and no finished calendar begins better than they do.
+// Why the astronomer's search finds the cheapest finish. After each month, two things are true of
+// the routes: each is a real beginning, and no finished calendar begins better than they do.
 part of astronomer
 
 spec fn cost(custom: Custom, months: [Month]) -> Int {
