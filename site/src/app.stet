@@ -2,15 +2,17 @@ import icons { Icon }
 import extra/zoomable { Zoomable }
 import widgets/shortcuts
 import widgets/tooltips { Tooltips }
+import ./almanac { Almanac }
 import ./archive
 import ./atlas { world_at }
-import ./desk { Desk, Tools }
+import ./desk { Desk }
 import ./festivals { Festivals, Tally }
 import ./game
-import ./help { Almanac, Help }
+import ./help { Help }
 import ./keys
 import ./progress { Progress }
 import ./reward { Reward }
+import ./tools { Tools }
 import ./wheel { Wheel }
 import ./world_picker { WorldPicker }
 

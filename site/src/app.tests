@@ -1,14 +1,6 @@
-import test_tabs { css, open_tab }
+import test_tabs { open_tab }
 
 with test_tabs
-
-test "the almanac gives the world's lengths" {
-  expect open_tab("/").texts(css(".almanac li")) == [
-    "The sun takes 44 days, and a plain year 40.",
-    "The moon takes 9¾ days, and a plain month 10.",
-    "The market opens every 6 days.",
-  ]
-}
 
 test "pressing things at random breaks nothing" {
   set_time_limit(120s)

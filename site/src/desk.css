@@ -42,16 +42,3 @@ h3 small { color: inherit; font-size: min(1rem, 3.4vw); font-weight: 400 }
 .pin { display: flex; align-items: center; justify-content: center; gap: 0.3rem; width: 5.5rem; min-height: 2.75rem }
 
 .news { min-height: 2.6em; margin: 0.45rem 0 0; font-size: 0.875rem; line-height: 1.3; text-align: center; align-content: center }
-
-/* They're one row, so that they take little of the room between the spiral and the desk. */
-.tools { display: flex; margin-inline: -0.75rem }
-.tools button {
-  flex: auto;
-  flex-direction: column;
-  justify-content: start;
-  gap: 0.15rem;
-  padding: 0.25rem 0.15rem;
-  font-size: min(0.85rem, 3.2vw);
-  white-space: normal;
-}
-.tools :global(svg) { width: 1.1rem; height: 1.1rem }

@@ -1,4 +1,4 @@
-// The keeper's desk, where decrees are made and taken back.
+// The keeper's desk, where decrees are made, festivals are pinned and the news is given.
 import icons { Icon }
 import ./calendar { Act, Decree }
 import ./game
@@ -90,41 +90,6 @@ view Watched() {
     >
       <Icon name={if is_pinned { icons.pin_off } else { icons.pin }}/>
       if is_pinned { "Unpin" } else { "Pin" }
-    </button>
-  </div>
-}
-
-pub view Tools() {
-  <div class="tools">
-    <button class="ghost small" disabled={not game.can_undo} on.click={game.undo_move()}>
-      <Icon name={icons.undo_2}/>"Undo"
-    </button>
-    <button class="ghost small" disabled={not game.can_redo} on.click={game.redo_move()}>
-      <Icon name={icons.redo_2}/>"Redo"
-    </button>
-    <button
-      class="ghost small"
-      disabled={game.calendar.decree_count() == 0 and game.position.pins.is_empty()}
-      on.click={game.start_over()}
-    >
-      <Icon name={icons.eraser}/>"Start over"
-    </button>
-    <button
-      class="ghost small"
-      disabled={not game.has_decrees_to_clear}
-      on.click={game.clear_from_here()}
-    >
-      <Icon name={icons.brush_cleaning}/>"Clear from here"
-    </button>
-    <button
-      class="ghost small"
-      disabled={game.best_calendar is none or game.best_calendar == game.calendar}
-      on.click={game.restore_best()}
-    >
-      <Icon name={icons.award}/>"Best calendar"
-    </button>
-    <button class="ghost small" on.click={game.ask_astronomer()}>
-      <Icon name={icons.telescope}/>"Hint"
     </button>
   </div>
 }
