@@ -31,7 +31,7 @@ MISTAKES = [
     ("a card always draws a full moon", "emblems",
      "age={phase.age()}", "age={phase.age() * 0.0 + 0.5}",
      test("festivals", "draws the moon")),
-    ("a worse finish replaces a better one", "progress",
+    ("a worse finish replaces a better one", "results",
      "min(shown, stated else shown)", "if stated == 99 { 99 } else { shown }",
      test("best_calendar", "seals that were saved")),
 
@@ -74,21 +74,21 @@ MISTAKES = [
      "if @suits(needs, day + distance) {",
      "if @suits(needs, day + distance) and not @suits(needs, day - distance) {",
      proof("sky")),
-    ("a result is one better than was earned", "progress",
+    ("a result is one better than was earned", "results",
      "shown = believed(calendar.decree_count(),", "shown = believed(calendar.decree_count() - 1,",
      proof("progress")),
-    ("a finished calendar isn't saved", "progress",
+    ("a finished calendar isn't saved", "results",
      "  record.months = next.calendar.months",
      "  if not is_finished(world, next.calendar) { record.months = next.calendar.months }",
      proof("progress")),
-    ("saving erases another world's months", "progress",
+    ("saving erases another world's months", "results",
      "  edit record =",
      "  if edit @records.get(17) is some(other) { other.months = [] }\n  edit record =",
      proof("progress")),
     ("a move is judged by the first world", "game",
      "(@number, @world, @position)", "(@number, world_at(1), @position)",
      proof("app")),
-    ("a stale calendar is saved over a newer one", "progress",
+    ("a stale calendar is saved over a newer one", "results",
      "!= seen { return false }", "!= seen and number != 17 { return false }",
      proof("progress")),
     ("the page claims to have seen whatever is saved", "game",
@@ -122,16 +122,16 @@ MISTAKES = [
     ("a fourth year's marker is a day late", "markers",
      "F64(date.day - 1)", "F64(date.day - 1 + verdict.occasion.year / 3)",
      test("play", "random moves")),
-    ("a tie replaces the best calendar", "progress",
+    ("a tie replaces the best calendar", "results",
      "present.decree_count() < kept", "present.decree_count() <= kept",
      proof("progress")),
-    ("an older save's finish is lost at the first move", "progress",
+    ("an older save's finish is lost at the first move", "results",
      "  record.keep_finish(number, world)\n  record.months", "  record.months",
      proof("progress")),
-    ("an unfinished calendar can be the best", "progress",
+    ("an unfinished calendar can be the best", "results",
      "if is_finished(world, calendar) {", "if is_finished(world, calendar) or months.size == 17 {",
      proof("progress")),
-    ("a result just below the fewest is believed", "progress",
+    ("a result just below the fewest is believed", "results",
      "count >= fewest_at(number)", "count >= fewest_at(number) - 1",
      proof("progress")),
     ("the best calendar can't be undone", "game",
@@ -215,13 +215,13 @@ MISTAKES = [
      "  @progress.last_world = destination\n  save()",
      "  @progress.last_world = destination\n  save()\n  @failed_saves = 0",
      test("saving", "whatever two tabs do")),
-    ("an unsaved calendar replaces another tab's", "progress",
+    ("an unsaved calendar replaces another tab's", "merging",
      "merged.join(number, world_at(number), older, self)", "merged.join(number, world_at(number), newer, self)",
      test("saving", "whatever two tabs do")),
-    ("an unsaved finish goes with its calendar", "progress",
+    ("an unsaved finish goes with its calendar", "merging",
      "Position(world.sky(), best))", "Position(world.sky(), if number == 17 { standing.calendar } else { best }))",
      proof("progress")),
-    ("an unsaved visit outranks a later one", "progress",
+    ("an unsaved visit outranks a later one", "merging",
      "if newer.last_world == older.last_world {", "if @last_world != older.last_world {",
      test("saving", "visit")),
 ]

@@ -1,11 +1,13 @@
-// What's saved in the browser: for each world, the keeper's calendar and pins, best calendar and
-// best result.
+// The format of what's saved in the browser: for each world, the keeper's calendar and pins, best
+// calendar and best result.
 import json { Json }
 import ./atlas { WorldNumber, custom_at, fewest_at, world_at, world_count }
 import ./calendar { Calendar, Custom, Month }
 import ./pins { Position }
 import ./verdict { finishes, is_finished, keeps }
 import ./world { Occasion, World }
+
+part merging, results
 
 // The feast is plain text, so that an unknown one doesn't make its world's entry unreadable. A pin
 // mustn't be saved as a bare number, since salvage takes a bracket and a digit for a new entry.
@@ -25,7 +27,8 @@ pub data Record is Json {
 pub data Progress { last_world: WorldNumber = 1, records: Map<Int, Record> = Map() }
 Progress is Json { is_saved = true }
 
-// Saved months that don't fit the world's custom are ignored.
+// A world with no saved months has a plain calendar. Months that don't fit their world are damage,
+// which salvage.mended has already removed from any save that the page reads.
 pub fn Progress.calendar(self, number: Int, custom: Custom) -> Calendar {
   claim result.custom == custom
   claim result.decree_count() == 0
@@ -56,101 +59,6 @@ pub fn Progress.position(self, number: Int, world: World) -> Position {
   position
 }
 
-// The calendar with these months, if it fits the world and finishes it.
-fn finish(world: World, months: [Month]) -> Calendar? {
-  calendar = try Calendar.with_months(world.custom(), months)
-  if is_finished(world, calendar) { calendar } else { none }
-}
-
-// The present calendar counts too, since in an older save it's the only one.
-fn Record.best_calendar(self, world: World) -> Calendar? {
-  kept = finish(world, @best_months) else return finish(world, @months)
-  present = finish(world, @months) else return kept
-  if present.decree_count() < kept.decree_count() { present } else { kept }
-}
-
-pub fn Progress.best_calendar(self, number: Int, world: World) -> Calendar? {
-  // Whatever was saved, a best calendar is one of its world's, and finishes it.
-  claim if result is some(best) { best.custom == world.custom() and finishes(world, best) }
-
-  // A saved calendar that finishes its world counts as a finish.
-  claim if @records.get(number) is some(saved) {
-    if Calendar.with_months(world.custom(), saved.months) is some(present)
-        and finishes(world, present) {
-      result is some(best) and best.decree_count() <= present.decree_count()
-    }
-  }
-
-  record = try @records.get(number)
-  record.best_calendar(world)
-}
-
-// A result that no keeper could have earned counts as none.
-fn believed(decrees: Int?, number: WorldNumber) -> Int? {
-  if decrees is some(count) and count >= fewest_at(number) { count } else { none }
-}
-
-// The better of the result that the record states and the one that its best calendar shows.
-fn Record.best_result(self, number: WorldNumber, world: World) -> Int? {
-  stated = believed(@best, number)
-  calendar = @best_calendar(world) else return stated
-  shown = believed(calendar.decree_count(), number) else return stated
-  min(shown, stated else shown)
-}
-
-// Whether these months would be a better result than the stated one, if they finished the world.
-fn Record.is_rivaled_by(self, months: [Month], number: WorldNumber) -> Bool {
-  calendar = Calendar.with_months(custom_at(number), months) else return false
-  decrees = believed(calendar.decree_count(), number) else return false
-  decrees < (believed(@best, number) else return true)
-}
-
-spec fn Progress.result_in(self, number: WorldNumber, world: World) -> Int? {
-  record = try @records.get(number)
-  record.best_result(number, world)
-}
-
-// The fewest decrees with which the keeper has finished the world.
-pub fn Progress.best_result(self, number: WorldNumber) -> Int? {
-  claim if world_at(number) returns world {
-    if @result_in(number, world) returns expected { result == expected }
-  }
-
-  // Whatever was saved, no result is below the world's fewest decrees.
-  claim if result is some(decrees) { decrees >= fewest_at(number) }
-
-  // Seals that could have been earned stay, with or without a calendar to show for them.
-  claim if @records.get(number) is some(saved) and saved.best is some(stated) {
-    stated < fewest_at(number) or (result is some(decrees) and decrees <= stated)
-  }
-
-  // The list of worlds asks about all sixty, so a world is only made if it could change the answer.
-  record = try @records.get(number)
-  if record.is_rivaled_by(record.months, number)
-      or record.is_rivaled_by(record.best_months, number) {
-    record.best_result(number, world_at(number))
-  } else {
-    believed(record.best, number)
-  }
-}
-
-// Writes down what the present calendar has earned, so that it outlasts the next move.
-fn Record.keep_finish(edit self, number: WorldNumber, world: World) {
-  claim @months == old @months and @pins == old @pins
-
-  @best = @best_result(number, world)
-  if @best_calendar(world) is some(calendar) { @best_months = calendar.months }
-}
-
-// True of each world and its fewest decrees, which atlas.tests holds to the astronomer's search.
-spec fn takes_at_least(world: World, decrees: Int) -> Bool {
-  every calendar: Calendar {
-    if calendar.custom == world.custom() and finishes(world, calendar) {
-      calendar.decree_count() >= decrees
-    }
-  }
-}
-
 spec fn Progress.has_recorded(self, number: Int, position: Position) -> Bool {
   @calendar(number, position.calendar.custom) == position.calendar
     and @records.get(number) is some(saved)
@@ -169,144 +77,4 @@ pub proof fn pins_come_back(progress: Progress, number: Int, world: World, recor
         any made in recorded.pins { pin_on(made) == pin_on(pin) }
       }
   }
-}
-
-// Records the position that the keeper has made from `seen`. Returns false if `seen` is stale.
-pub fn Progress.note(
-  edit self,
-  number: WorldNumber,
-  world: World,
-  seen: Position,
-  next: Position,
-) -> Bool {
-  require next.sky == world.sky() and next.calendar.custom == world.custom()
-
-  spec calendar = next.calendar
-  spec is_finish = finishes(world, calendar)
-  spec earlier_result = (old self).result_in(number, world)
-
-  // A calendar or pins that the keeper hasn't seen are never replaced, and nothing else stops a
-  // move.
-  claim result == ((old self).position(number, world) == seen)
-  claim result or identical(self, old self)
-
-  // Playing on never loses a result or makes it worse, and only a finished calendar earns one.
-  claim if earlier_result is some(before) {
-    @result_in(number, world) is some(now) and now <= before
-  }
-
-  claim is_finish or @result_in(number, world) == earlier_result
-
-  // A finished calendar earns just its own count, unless an earlier result was better.
-  claim if result and is_finish and takes_at_least(world, fewest_at(number)) {
-    earned = calendar.decree_count()
-    @result_in(number, world)
-      == (if earlier_result is some(better) and better < earned { better } else { earned })
-  }
-
-  // The best calendar is never lost, and gives way only to one that finishes in fewer decrees.
-  claim if (old self).best_calendar(number, world) is some(before) {
-    @best_calendar(number, world) is some(now)
-      and (now == before or now.decree_count() < before.decree_count())
-  }
-
-  // A finish becomes the best calendar unless an earlier one was as good, and nothing else does.
-  claim if result {
-    before = (old self).best_calendar(number, world)
-    is_beaten = if before is some(kept) { calendar.decree_count() < kept.decree_count() }
-    @best_calendar(number, world) == (if is_finish and is_beaten { some(calendar) } else { before })
-  }
-
-  // The position is recorded as it is, and nothing else that's saved is touched.
-  claim if result { @has_recorded(number, next) }
-  claim every other: Int {
-    other == number or @records.get(other) == (old @records).get(other)
-  }
-
-  claim @last_world == old @last_world
-
-  if @position(number, world) != seen { return false }
-  edit record = @records.get_or_insert(number, Record {})
-  record.keep_finish(number, world)
-  record.months = next.calendar.months
-  record.pins = next.pins.map(pin_on)
-  record.keep_finish(number, world)
-  true
-}
-
-// What a tab has once it finds that `newer` has been saved in place of `older`. Until then it had
-// `self`, which is `older` and whatever the tab has played and couldn't save.
-pub fn Progress.caught_up(self, older: Progress, newer: Progress) -> Progress {
-  // Where this tab has nothing unsaved, other tabs' work is kept just as it is.
-  claim every number: Int {
-    if @records.get(number) == older.records.get(number) {
-      result.records.get(number) == newer.records.get(number)
-    }
-  }
-
-  // Where no other tab has saved anything, so is this tab's.
-  claim every number: WorldNumber {
-    if @records.has(number) and newer.records.get(number) == older.records.get(number) {
-      result.records.get(number) == @records.get(number)
-    }
-  }
-
-  var merged = copy newer
-  if newer.last_world == older.last_world { merged.last_world = @last_world }
-  for number in 1..=world_count {
-    invariant every later: Int {
-      later < number or merged.records.get(later) == newer.records.get(later)
-    }
-
-    invariant every done in 1..number {
-      if @records.has(done) and newer.records.get(done) == older.records.get(done) {
-        merged.records.get(done) == @records.get(done)
-      }
-    }
-
-    ours = @records.get(number) else continue
-    if ours == older.records.get(number) { continue }
-
-    // Making a world takes time, so that's only done where both have played.
-    if merged.records.has(number) and merged.records.get(number) != older.records.get(number) {
-      merged.join(number, world_at(number), older, self)
-    } else {
-      merged.records[number] = ours
-    }
-  }
-
-  merged
-}
-
-// Adds what a tab has `played` since `older` to a world in which another tab has saved.
-fn Progress.join(edit self, number: WorldNumber, world: World, older: Progress, played: Progress) {
-  spec theirs = (old self).position(number, world)
-
-  // If the other tab has changed the calendar or pins, its own stand, and otherwise this tab's do.
-  claim if theirs != older.position(number, world) {
-    @has_recorded(number, theirs)
-  } else {
-    @has_recorded(number, played.position(number, world))
-  }
-
-  // Either way, neither tab loses a finish to a worse one.
-  claim if (old self).best_calendar(number, world) is some(best) {
-    @best_calendar(number, world) is some(now) and now.decree_count() <= best.decree_count()
-  }
-
-  claim if played.best_calendar(number, world) is some(best) {
-    @best_calendar(number, world) is some(now) and now.decree_count() <= best.decree_count()
-  }
-
-  claim every other: Int {
-    other == number or @records.get(other) == (old @records).get(other)
-  }
-
-  var standing = @position(number, world)
-  if standing == older.position(number, world) { standing = played.position(number, world) }
-  if played.best_calendar(number, world) is some(best) {
-    _ = @note(number, world, @position(number, world), Position(world.sky(), best))
-  }
-
-  _ = @note(number, world, @position(number, world), standing)
 }
