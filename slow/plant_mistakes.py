@@ -78,8 +78,8 @@ MISTAKES = [
      "shown = believed(calendar.decree_count(),", "shown = believed(calendar.decree_count() - 1,",
      proof("progress")),
     ("a finished calendar isn't saved", "results",
-     "  record.months = next.calendar.months",
-     "  if not is_finished(world, next.calendar) { record.months = next.calendar.months }",
+     "replace(edit @months, next.calendar.months)",
+     "if is_finished(world, next.calendar) { copy @months } else { replace(edit @months, next.calendar.months) }",
      proof("progress")),
     ("saving erases another world's months", "results",
      "  edit record =",
@@ -123,10 +123,10 @@ MISTAKES = [
      "F64(date.day - 1)", "F64(date.day - 1 + verdict.occasion.year / 3)",
      test("play", "random moves")),
     ("a tie replaces the best calendar", "results",
-     "present.decree_count() < kept", "present.decree_count() <= kept",
+     "rival.decree_count() < kept", "rival.decree_count() <= kept",
      proof("progress")),
     ("an older save's finish is lost at the first move", "results",
-     "  record.keep_finish(number, world)\n  record.months", "  record.months",
+     "@keep_finish(number, world, outgoing)", "@keep_finish(number, world, outgoing[..0])",
      proof("progress")),
     ("an unfinished calendar can be the best", "results",
      "if is_finished(world, calendar) {", "if is_finished(world, calendar) or months.size == 17 {",
@@ -216,10 +216,10 @@ MISTAKES = [
      "  @progress.last_world = destination\n  save()\n  @failed_saves = 0",
      test("saving", "whatever two tabs do")),
     ("an unsaved calendar replaces another tab's", "merging",
-     "merged.join(number, world_at(number), older, self)", "merged.join(number, world_at(number), newer, self)",
+     "@joined(older, newer,", "@joined(newer, newer,",
      test("saving", "whatever two tabs do")),
     ("an unsaved finish goes with its calendar", "merging",
-     "Position(world.sky(), best))", "Position(world.sky(), if number == 17 { standing.calendar } else { best }))",
+     "world, best.months)", "world, (if number == 17 { standing.calendar } else { best }).months)",
      proof("progress")),
     ("an unsaved visit outranks a later one", "merging",
      "if newer.last_world == older.last_world {", "if @last_world != older.last_world {",

@@ -35,8 +35,8 @@ pub fn Progress.caught_up(self, older: Progress, newer: Progress) -> Progress {
     if ours == older.records.get(number) { continue }
 
     // Making a world takes time, so that's only done where both have played.
-    if merged.records.has(number) and merged.records.get(number) != older.records.get(number) {
-      merged.join(number, world_at(number), older, self)
+    if newer.records.has(number) and newer.records.get(number) != older.records.get(number) {
+      merged.records[number] = @joined(older, newer, number, world_at(number))
     } else {
       merged.records[number] = ours
     }
@@ -45,35 +45,40 @@ pub fn Progress.caught_up(self, older: Progress, newer: Progress) -> Progress {
   merged
 }
 
-// Adds what a tab has `played` since `older` to a world in which another tab has saved.
-fn Progress.join(edit self, number: WorldNumber, world: World, older: Progress, played: Progress) {
-  spec theirs = (old self).position(number, world)
+// The record of a world in which both tabs have played since `older`.
+fn Progress.joined(
+  self,
+  older: Progress,
+  newer: Progress,
+  number: WorldNumber,
+  world: World,
+) -> Record {
+  require newer.records.has(number)
 
   // If the other tab has changed the calendar or pins, its own stand, and otherwise this tab's do.
-  claim if theirs != older.position(number, world) {
-    @has_recorded(number, theirs)
+  claim if newer.position(number, world) != older.position(number, world) {
+    result.holds(newer.position(number, world))
   } else {
-    @has_recorded(number, played.position(number, world))
+    result.holds(@position(number, world))
   }
 
   // Either way, neither tab loses a finish to a worse one.
-  claim if (old self).best_calendar(number, world) is some(best) {
-    @best_calendar(number, world) is some(now) and now.decree_count() <= best.decree_count()
+  claim if newer.best_calendar(number, world) is some(best) {
+    finish(world, result.best_months) is some(now) and now.decree_count() <= best.decree_count()
   }
 
-  claim if played.best_calendar(number, world) is some(best) {
-    @best_calendar(number, world) is some(now) and now.decree_count() <= best.decree_count()
+  claim if @best_calendar(number, world) is some(best) {
+    finish(world, result.best_months) is some(now) and now.decree_count() <= best.decree_count()
   }
 
-  claim every other: Int {
-    other == number or @records.get(other) == (old @records).get(other)
-  }
+  var standing = newer.position(number, world)
+  if standing == older.position(number, world) { standing = @position(number, world) }
+  var record = newer.records[number]
+  record.replace_position(number, world, standing)
+  if @best_calendar(number, world) is some(best) { record.keep_finish(number, world, best.months) }
+  record
+}
 
-  var standing = @position(number, world)
-  if standing == older.position(number, world) { standing = played.position(number, world) }
-  if played.best_calendar(number, world) is some(best) {
-    _ = @note(number, world, @position(number, world), Position(world.sky(), best))
-  }
-
-  _ = @note(number, world, @position(number, world), standing)
+spec fn Record.holds(self, position: Position) -> Bool {
+  @months == position.calendar.months and @pins == position.pins.map(pin_on)
 }

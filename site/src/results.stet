@@ -8,11 +8,16 @@ fn finish(world: World, months: [Month]) -> Calendar? {
   if is_finished(world, calendar) { calendar } else { none }
 }
 
+// Of those that finish the world, the one with fewer decrees, and the earlier in a tie.
+fn better_finish(world: World, earlier: [Month], later: [Month]) -> Calendar? {
+  kept = finish(world, earlier) else return finish(world, later)
+  rival = finish(world, later) else return kept
+  if rival.decree_count() < kept.decree_count() { rival } else { kept }
+}
+
 // The present calendar counts too, since in an older save it's the only one.
 fn Record.best_calendar(self, world: World) -> Calendar? {
-  kept = finish(world, @best_months) else return finish(world, @months)
-  present = finish(world, @months) else return kept
-  if present.decree_count() < kept.decree_count() { present } else { kept }
+  better_finish(world, @best_months, @months)
 }
 
 pub fn Progress.best_calendar(self, number: Int, world: World) -> Calendar? {
@@ -27,6 +32,11 @@ pub fn Progress.best_calendar(self, number: Int, world: World) -> Calendar? {
     }
   }
 
+  // So does the one that's written down as the best.
+  claim if @records.get(number) is some(saved) and finish(world, saved.best_months) is some(kept) {
+    result is some(best) and best.decree_count() <= kept.decree_count()
+  }
+
   record = try @records.get(number)
   record.best_calendar(world)
 }
@@ -36,12 +46,16 @@ fn believed(decrees: Int?, number: WorldNumber) -> Int? {
   if decrees is some(count) and count >= fewest_at(number) { count } else { none }
 }
 
-// The better of the result that the record states and the one that its best calendar shows.
-fn Record.best_result(self, number: WorldNumber, world: World) -> Int? {
+// The better of the result that the record states and the one that this finish shows.
+fn Record.result_with(self, number: WorldNumber, finished: Calendar?) -> Int? {
   stated = believed(@best, number)
-  calendar = @best_calendar(world) else return stated
+  calendar = finished else return stated
   shown = believed(calendar.decree_count(), number) else return stated
   min(shown, stated else shown)
+}
+
+fn Record.best_result(self, number: WorldNumber, world: World) -> Int? {
+  @result_with(number, @best_calendar(world))
 }
 
 // Whether these months would be a better result than the stated one, if they finished the world.
@@ -80,12 +94,31 @@ pub fn Progress.best_result(self, number: WorldNumber) -> Int? {
   }
 }
 
-// Writes down what the present calendar has earned, so that it outlasts the next move.
-fn Record.keep_finish(edit self, number: WorldNumber, world: World) {
-  claim @months == old @months and @pins == old @pins
+// If these months finish the world, `best_months` does so in no more decrees.
+spec fn Record.has_kept(self, world: World, months: [Month]) -> Bool {
+  if finish(world, months) is some(calendar) {
+    finish(world, @best_months) is some(kept) and kept.decree_count() <= calendar.decree_count()
+  }
+}
 
-  @best = @best_result(number, world)
-  if @best_calendar(world) is some(calendar) { @best_months = calendar.months }
+// Writes down what a calendar with these months has earned, if it finishes the world.
+fn Record.keep_finish(edit self, number: WorldNumber, world: World, months: [Month]) {
+  claim @months == old @months and @pins == old @pins
+  claim @has_kept(world, months) and @has_kept(world, old @best_months)
+
+  finished = better_finish(world, @best_months, months)
+  @best = @result_with(number, finished)
+  if finished is some(calendar) { @best_months = calendar.months }
+}
+
+fn Record.replace_position(edit self, number: WorldNumber, world: World, next: Position) {
+  claim @has_kept(world, old @months) and @has_kept(world, old @best_months)
+
+  outgoing = replace(edit @months, next.calendar.months)
+  @pins = next.pins.map(pin_on)
+
+  // In an older save, the calendar that goes may be the only sign of a finish.
+  @keep_finish(number, world, outgoing)
 }
 
 // True of each world and its fewest decrees, which atlas.tests holds to the astronomer's search.
@@ -153,9 +186,7 @@ pub fn Progress.note(
 
   if @position(number, world) != seen { return false }
   edit record = @records.get_or_insert(number, Record {})
-  record.keep_finish(number, world)
-  record.months = next.calendar.months
-  record.pins = next.pins.map(pin_on)
-  record.keep_finish(number, world)
+  record.replace_position(number, world, next)
+  record.keep_finish(number, world, next.calendar.months)
   true
 }
