@@ -42,8 +42,7 @@ MISTAKES = [
      ":lengthen if month.days ==", ":lengthen if decree.month == 17 or month.days ==",
      proof("calendar")),
     ("the page drops decrees for month 17", "game",
-     "  @history.record(@position)\n  adopt(@position.after",
-     "  if @month == 17 { return }\n  @history.record(@position)\n  adopt(@position.after",
+     "  make_move(@position.after", "  if @month == 17 { return }\n  make_move(@position.after",
      test("wheel", "no decree in any month")),
     ("the sky changes after ten decrees", "game",
      "live sky = @world.sky()",
@@ -86,19 +85,19 @@ MISTAKES = [
      "  if edit @records.get(17) is some(other) { other.months = [] }\n  edit record =",
      proof("progress")),
     ("a move is judged by the first world", "game",
-     "(@number, @world, @position)", "(@number, world_at(1), @position)",
+     "(@number, @world, @position,", "(@number, world_at(1), @position,",
      proof("app")),
     ("a stale calendar is saved over a newer one", "results",
      "!= seen { return false }", "!= seen and number != 17 { return false }",
      proof("progress")),
-    ("the page claims to have seen whatever is saved", "game",
-     "this_world, seen, next", "this_world, if seen == next { seen } else { @position }, next",
+    ("the page claims to have seen whatever is saved", "archive",
+     "world, seen, next)", "world, if seen == next { seen } else { @progress.position(number, world) }, next)",
      test("tabs", "no move replaces")),
     ("any other tab's save clears Undo", "game",
-     "if @position != @last_seen {", "if @position != @last_seen or @can_undo {",
+     "if @position != seen {", "if @position != seen or @can_undo {",
      test("tabs", "keeps its moves")),
     ("no other tab's save clears Undo", "game",
-     "if @position != @last_seen {", "if @position != @last_seen and not @can_undo {",
+     "if @position != seen {", "if @position != seen and not @can_undo {",
      test("tabs", "keeps its moves")),
     ("decrees are refused a day short of the sky's end", "world",
      "charted_days - month_count", "charted_days - 1 - month_count",
@@ -158,7 +157,7 @@ MISTAKES = [
      ".min_by(pin", ".max_by(pin",
      proof("pins")),
     ("another tab's pin leaves Undo as it was", "game",
-     "if @position != @last_seen {", "if @calendar != @last_seen.calendar {",
+     "if @position != seen {", "if @calendar != seen.calendar {",
      test("tabs", "tabs share pins")),
     ("a saved pin holds in every year", "progress",
      "year: occasion.year }", "year: occasion.year * 0 }",
@@ -190,10 +189,10 @@ MISTAKES = [
      "(first + skipped)", "(first + skipped * 0)",
      proof("pins", "obstacle_to_clearing")),
     ("clearing can't be undone", "game",
-     "  @history.record(@position)\n  adopt(@position.cleared_from", "  adopt(@position.cleared_from",
+     "make_move(@position.cleared_from", "adopt(@position.cleared_from",
      test("play", "cleared")),
     ("clearing pulls the pins", "game",
-     "adopt(@position.cleared_from(@month),", "adopt(Position(@sky, @position.cleared_from(@month).calendar),",
+     "make_move(@position.cleared_from(@month),", "make_move(Position(@sky, @position.cleared_from(@month).calendar),",
      test("play", "cleared")),
     ("clearing nothing is a move", "game",
      "  if not @has_decrees_to_clear { return }\n", "",
@@ -211,9 +210,8 @@ MISTAKES = [
     ("a damaged save is overwritten with no copy", "archive",
      "unread_key, text) { return none }", "unread_key, text) and text.size > 9999 { return none }",
      proof("archive")),
-    ("a visit forgets that saving has failed", "game",
-     "  @progress.last_world = destination\n  save()",
-     "  @progress.last_world = destination\n  save()\n  @failed_saves = 0",
+    ("a visit forgets that saving has failed", "archive",
+     "= number\n  save()", "= number\n  save()\n  @last_save_failed = false",
      test("saving", "whatever two tabs do")),
     ("an unsaved calendar replaces another tab's", "merging",
      "@joined(older, newer,", "@joined(newer, newer,",

@@ -46,9 +46,9 @@ view Page() {
         <Almanac/>
       </div>
     </main>
-    if game.failed_saves > 0 {
+    if archive.last_save_failed {
       // The key has a screen reader say it again after each move.
-      <p class="unsaved" role="alert" key={game.failed_saves}>
+      <p class="unsaved" role="alert" key={archive.save_attempts}>
         "Your changes couldn't be saved on this device."
       </p>
     }

@@ -6,25 +6,14 @@ import ./astronomer
 import ./atlas { WorldNumber, fewest_at, world_at }
 import ./calendar as calendars { Act, Calendar, Decree }
 import ./pins { Position }
-import ./progress as saving { Progress }
 import ./reach { days_in_reach }
-import ./salvage { is_damaged, read_save }
 import ./verdict { is_finished, judge_all }
 import ./words
 
-// The save, as this tab last read or wrote it.
-var saved_text = archive.stored_text()
-
-// What that holds, and whatever this tab has played since and couldn't save.
-pub var progress = progress_in(@saved_text)
-
-// How many saves have failed since the last that didn't.
-pub var failed_saves = 0
-
-live other_tabs = storage.watch(archive.save_key, on.outside_change: catch_up())
+live other_tabs = storage.watch(archive.save_key, on.outside_change: follow_other_tabs())
 
 // Each tab stays in its own world, and a new one opens in the last that was visited.
-pub var number: WorldNumber = @progress.last_world
+pub var number: WorldNumber = archive.progress.last_world
 
 // The month that the next decree is for.
 pub var month = 0
@@ -33,7 +22,7 @@ pub var month = 0
 pub var watched = 0
 
 // What came of the keeper's last move.
-pub var news = if @saved_text is some(text) and is_damaged(text) {
+pub var news = if archive.is_save_damaged() {
   "Some of your saved progress couldn’t be read."
 } else {
   ""
@@ -49,10 +38,10 @@ pub live fewest = fewest_at(@number)
 // Every page test checks this after each of its steps.
 tested claim @sky == @world.sky()
 
-pub live position = @progress.position(@number, @world)
+pub live position = archive.progress.position(@number, @world)
 pub live calendar = @position.calendar
 pub live fixed_count = @position.fixed_count()
-pub live best_calendar = @progress.best_calendar(@number, @world)
+pub live best_calendar = archive.progress.best_calendar(@number, @world)
 pub live verdicts = judge_all(@world, @calendar)
 pub live kept_count = @verdicts.count(verdict => verdict.is_kept())
 pub live is_won = is_finished(@world, @calendar)
@@ -63,47 +52,26 @@ pub live has_decrees_to_clear = @calendar.decrees_from(@month) > 0
 pub live can_undo = @history.can_undo()
 pub live can_redo = @history.can_redo()
 
-// The position that the history leads back from.
-var last_seen: Position = @position
-
 pub fn visit(destination: WorldNumber) {
   if destination == @number { return }
-  catch_up()
+  archive.record_visit(destination)
   @number = destination
   @month = 0
   @watched = 0
   forget_moves()
-  @progress.last_world = destination
-  save()
 }
 
-fn progress_in(text: Text?) -> Progress { read_save(text else return Progress {}) else Progress {} }
-
-// Takes in what other tabs have saved. A tab can miss the news of that, so it also looks before
-// each change of its own.
-fn catch_up() {
-  text = archive.stored_text()
-  if text == @saved_text { return }
-  @progress = @progress.caught_up(progress_in(@saved_text), progress_in(text))
-  @saved_text = text
+fn follow_other_tabs() {
+  seen = @position
+  archive.catch_up()
 
   // All the worlds are saved together, so the other tab may have left this one as it was.
-  if @position != @last_seen { forget_moves() }
-}
-
-fn save() {
-  if archive.store(@progress, @saved_text) is some(text) {
-    @saved_text = text
-    @failed_saves = 0
-  } else {
-    @failed_saves += 1
-  }
+  if @position != seen { forget_moves() }
 }
 
 // Otherwise Undo would bring in another world's calendar, or erase another tab's work.
 fn forget_moves() {
   @history.clear()
-  @last_seen = @position
   @news = ""
 }
 
@@ -124,8 +92,7 @@ pub fn proclaim(act: Act) {
     return
   }
 
-  @history.record(@position)
-  adopt(@position.after(decree), words.slide_report(@calendar.custom.slide(act)))
+  make_move(@position.after(decree), words.slide_report(@calendar.custom.slide(act)))
 }
 
 pub fn toggle_leap() {
@@ -143,8 +110,7 @@ pub fn toggle_pin() {
     return
   }
 
-  @history.record(@position)
-  adopt(
+  make_move(
     next,
     "{words.occasion_title(occasion)} is {if was_pinned { "unpinned" } else { "pinned" }}.",
   )
@@ -186,8 +152,7 @@ pub fn clear_from_here() {
   }
 
   headline = words.clearing_report(@world, @month, @calendar.decrees_from(@month))
-  @history.record(@position)
-  adopt(@position.cleared_from(@month), headline)
+  make_move(@position.cleared_from(@month), headline)
 }
 
 pub fn restore_best() {
@@ -198,20 +163,22 @@ pub fn restore_best() {
 // This pulls every pin, in the same move.
 fn replace_calendar(next: Calendar, headline: Str) {
   pulled = if @position.pins.is_empty() { "" } else { " Every pin is pulled." }
-  @history.record(@position)
-  adopt(Position(@sky, next), headline + pulled)
+  make_move(Position(@sky, next), headline + pulled)
 }
 
+// Makes a new move, which Undo can take back.
+fn make_move(next: Position, headline: Str) {
+  @history.record(@position)
+  adopt(next, headline)
+}
+
+// Puts the keeper in this position, whether by a new move, by Undo or by Redo.
 fn adopt(next: Position, headline: Str) {
-  @news = headline + words.outcome(@verdicts, judge_all(@world, next.calendar))
-  (here, this_world, seen) = (@number, @world, @position)
-  catch_up()
-  if @progress.note(here, this_world, seen, next) {
-    // This is `next`, with its pins in the order in which they're always read.
-    @last_seen = @position
-    save()
+  report = headline + words.outcome(@verdicts, judge_all(@world, next.calendar))
+  if archive.record_move(@number, @world, @position, next) {
+    @news = report
   } else {
+    forget_moves()
     @news = "Another tab has changed this calendar, so your move wasn’t made."
-    if @failed_saves > 0 { save() }
   }
 }

@@ -1,4 +1,5 @@
 import widgets/dialog { Dialog }
+import ./archive
 import ./astronomer
 import ./atlas { WorldNumber, fewest_at, near_worlds, world_count }
 import ./game
@@ -37,7 +38,7 @@ view WorldButton(number: WorldNumber, on.visit) {
       <b>{number}</b>
       if near_worlds.get(number - 1) is some(world) { " {world.name}" }
     </span>
-    if game.progress.best_result(number) is some(best) {
+    if archive.progress.best_result(number) is some(best) {
       <small><Seals count={astronomer.seals(best, fewest_at(number))}/></small>
     }
   </button>
