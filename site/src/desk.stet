@@ -40,11 +40,7 @@ pub view Desk() {
     </div>
     <Watched/>
     <p class="news" role="status">
-      if game.news.is_empty() {
-        "Pick a month on the spiral and change it. Every festival after it will slide."
-      } else {
-        {game.news}
-      }
+      if game.news.is_empty() { {words.greeting} } else { {game.news} }
     </p>
   </section>
 }

@@ -22,11 +22,7 @@ pub var month = 0
 pub var watched = 0
 
 // What came of the keeper's last move.
-pub var news = if archive.is_save_damaged() {
-  "Some of your saved progress couldn’t be read."
-} else {
-  ""
-}
+pub var news = if archive.is_save_damaged() { words.damaged_save } else { "" }
 
 var history = History<Position>.new()
 
@@ -106,42 +102,37 @@ pub fn toggle_pin() {
   if was_pinned {
     next.unpin(occasion)
   } else if not next.pin(occasion) {
-    @news = "Only a kept festival can be pinned."
+    @news = words.not_kept
     return
   }
 
-  make_move(
-    next,
-    "{words.occasion_title(occasion)} is {if was_pinned { "unpinned" } else { "pinned" }}.",
-  )
+  make_move(next, words.pin_report(occasion, not was_pinned))
 }
 
 pub fn ask_astronomer() {
-  match astronomer.hint(@world, @position) {
-    some(:proclaim(decree)) => {
-      @month = decree.month
-      @news = words.counsel(@world, decree)
-    }
+  hint = astronomer.hint(@world, @position)
+  @news = words.counsel(@world, hint)
+  match hint {
+    some(:proclaim(decree)) => @month = decree.month
     some(:unpin(occasion)) => {
       watch(@verdicts.find_where(it => it.occasion == occasion) else panic("a pin has no festival"))
-      @news = "The astronomer would unpin {words.occasion_title(occasion)}."
     }
-    none => @news = "The astronomer wouldn’t change a thing."
+    none => {}
   }
 }
 
 pub fn undo_move() {
   var earlier = copy @position
-  if @history.undo(edit earlier) { adopt(earlier, "Undone.") }
+  if @history.undo(edit earlier) { adopt(earlier, words.undone) }
 }
 
 pub fn redo_move() {
   var later = copy @position
-  if @history.redo(edit later) { adopt(later, "Done again.") }
+  if @history.redo(edit later) { adopt(later, words.redone) }
 }
 
 pub fn start_over() {
-  replace_calendar(Calendar(@calendar.custom), "Every decree is repealed.")
+  replace_calendar(Calendar(@calendar.custom), words.started_over)
 }
 
 pub fn clear_from_here() {
@@ -157,13 +148,12 @@ pub fn clear_from_here() {
 
 pub fn restore_best() {
   best = @best_calendar else return
-  replace_calendar(best, "Your best calendar is restored.")
+  replace_calendar(best, words.best_restored)
 }
 
 // This pulls every pin, in the same move.
 fn replace_calendar(next: Calendar, headline: Str) {
-  pulled = if @position.pins.is_empty() { "" } else { " Every pin is pulled." }
-  make_move(Position(@sky, next), headline + pulled)
+  make_move(Position(@sky, next), headline + words.pins_pulled(@position.pins))
 }
 
 // Makes a new move, which Undo can take back.
@@ -179,6 +169,6 @@ fn adopt(next: Position, headline: Str) {
     @news = report
   } else {
     forget_moves()
-    @news = "Another tab has changed this calendar, so your move wasn’t made."
+    @news = words.stale_move
   }
 }

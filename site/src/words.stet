@@ -1,5 +1,5 @@
-// How the page names months, dates and distances.
-import ./astronomer { Outlook }
+// The desk's news, and how the page names months, dates and distances.
+import ./astronomer { Hint, Outlook }
 import ./calendar { Calendar, Decree, Refusal }
 import ./pins { Obstacle, Position }
 import ./reach { nearest_each_side }
@@ -10,6 +10,16 @@ import ./world { Occasion, World }
 const four_months: List<Text> = ["Thaw", "Reed", "Sheaf", "Frost"]
 const five_months: List<Text> = ["Thaw", "Reed", "Blaze", "Sheaf", "Frost"]
 const numerals: List<Text> = ["I", "II", "III", "IV"]
+
+// What the desk says when there are no particulars to give.
+pub const greeting = "Pick a month on the spiral and change it. Every festival after it will slide."
+pub const damaged_save = "Some of your saved progress couldn’t be read."
+pub const stale_move = "Another tab has changed this calendar, so your move wasn’t made."
+pub const not_kept = "Only a kept festival can be pinned."
+pub const undone = "Undone."
+pub const redone = "Done again."
+pub const started_over = "Every decree is repealed."
+pub const best_restored = "Your best calendar is restored."
 
 pub fn year_numeral(year: Int) -> Text { numerals[year] }
 
@@ -77,16 +87,31 @@ pub fn clearing_report(world: World, first: Int, count: Int) -> Text {
   "{count.with_noun("decree is", "decrees are")} repealed, from {month_title(world, first)} on."
 }
 
-pub fn counsel(world: World, decree: Decree) -> Text {
+pub fn pin_report(occasion: Occasion, is_pinned: Bool) -> Text {
+  "{occasion_title(occasion)} is {if is_pinned { "pinned" } else { "unpinned" }}."
+}
+
+// Follows the news of a move that replaces the calendar, and so pulls any pins that it had.
+pub fn pins_pulled(pins: [Occasion]) -> Str {
+  if pins.is_empty() { "" } else { " Every pin is pulled." }
+}
+
+pub fn counsel(world: World, hint: Hint?) -> Text {
+  match hint {
+    some(:proclaim(decree)) => "The astronomer would {decree_phrase(world, decree)}."
+    some(:unpin(occasion)) => "The astronomer would unpin {occasion_title(occasion)}."
+    none => "The astronomer wouldn’t change a thing."
+  }
+}
+
+fn decree_phrase(world: World, decree: Decree) -> Text {
   month = month_title(world, decree.month)
-  deed = match decree.act {
+  match decree.act {
     :lengthen => "lengthen {month}"
     :shorten => "shorten {month}"
     :insert_leap => "put a leap month after {month}"
     :strike_leap => "strike the leap month after {month}"
   }
-
-  "The astronomer would {deed}."
 }
 
 pub fn reach_report(reach: [Int], own: Int) -> Text {
