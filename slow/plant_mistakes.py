@@ -111,7 +111,7 @@ MISTAKES = [
     ("clearing counts months and not decrees", "calendar",
      "@months[first..].sum(month => decrees_between(@custom.plain_month(), month))",
      "@months[first..].count(month => month != @custom.plain_month())",
-     proof("calendar", "cleared_from")),
+     proof("calendar", "decree_count", "cleared_from")),
     ("clearing passes the pin just after a decree", "pins",
      "(first + skipped)", "(first + skipped + 1)",
      proof("pins", "obstacle_to_clearing")),
