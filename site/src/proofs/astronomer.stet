@@ -274,6 +274,8 @@ pub proof fn some_decree_is_nearer(calendar: Calendar, goal: Calendar) {
   claim any decree: Decree { is_step(calendar, decree, goal) }
 
   if is_blocked(calendar, goal, calendar.months.size) { only_the_goal_is_blocked(calendar, goal) }
+
+  // So some decree toward the goal is allowed, and any such decree is a step.
   prove every decree: Decree {
     if calendar.refusal(decree) is none
         and leads_toward(decree.act, calendar.months[decree.month], goal.months[decree.month]) {
